@@ -13,7 +13,7 @@ pub table Piece | weight: Int | owner: Family? | home: Point {
   chela         | 2           | :chela         | Point(402, 562)
   fausto        | 2           | :fausto        | Point(444, 488)
   crib          | 3           | :rangels       | Point(180, 352)
-  cross         | 2           | none           | Point(266, 342)
+  cross         | 2           | none           | Point(266, 350)
   grindstone    | 1           | :rangels       | Point(138, 416)
   oven          | 3           | :ortegas       | Point(92, 486)
   long_table    | 2           | none           | Point(132, 562)

@@ -1,0 +1,179 @@
+// The move itself: where everything is, what may go on the cart, and what a month does.
+import ./land { Plot, Point }
+import ./lava { Lava }
+import ./pieces { Family, Piece }
+
+// There's one cart a month, until the bridge is closed.
+pub const cart_count = 10
+pub const cart_capacity = 4
+
+// For each family that it heeds and that has gone, a family takes fright this much further off.
+pub const paces_per_example = 100
+
+// The months are numbered from 0.
+pub type Fate =
+  | at_home
+  | on_cart(plot: Plot)
+  | moved(plot: Plot, month: Int)
+  | walked(month: Int)
+  | buried(month: Int)
+  | left_standing
+
+pub fn Fate.is_settled(self) -> Bool { self is not (:at_home | :on_cart(_)) }
+
+// The plot that a piece has, or is on its way to.
+pub fn Fate.plot(self) -> Plot? {
+  match self {
+    :on_cart(plot) | :moved(plot, _) => plot
+    else => none
+  }
+}
+
+pub type Refusal = already_settled | unwilling(Family) | too_heavy | plot_taken
+
+// `month` counts the months that have gone by.
+pub type Village { pub readonly lava: Lava, pub readonly month: Int, fates: List<Fate> }
+  claim 0 <= @month <= cart_count
+  // Every piece has exactly one fate.
+  claim @fates.size == Piece.all.size
+  // No family is ever buried or left behind, and no thing walks.
+  claim every piece: Piece {
+    if piece.is_family() {
+      @fates[Int(piece)] is not (:buried(_) | :left_standing)
+    } else {
+      @fates[Int(piece)] is not :walked(_)
+    }
+  }
+  // Nobody and nothing is still waiting where the lava has flowed, or after the last cart.
+  claim every piece: Piece {
+    if @month == cart_count or (@month > 0 and @lava.covers(piece.home, @month)) {
+      @fates[Int(piece)].is_settled()
+    }
+  }
+  // No plot is given out twice.
+  claim every a: Piece {
+    every b: Piece {
+      a == b or @fates[Int(a)].plot() is none or @fates[Int(a)].plot() != @fates[Int(b)].plot()
+    }
+  }
+
+pub fn Village.new(lava: Lava) -> Village {
+  claim result.month == 0 and every piece: Piece { result.fate(piece) == :at_home }
+
+  Village { lava, month: 0, fates: List.filled(Piece.all.size, Fate.at_home) }
+}
+
+pub fn Village.fate(self, piece: Piece) -> Fate { @fates[Int(piece)] }
+
+pub fn Village.is_over(self) -> Bool { @month == cart_count }
+
+// Where a piece stands, unless it's buried. What's on the cart hasn't left yet.
+pub fn Village.position(self, piece: Piece) -> Point? {
+  match @fate(piece) {
+    :at_home | :on_cart(_) | :left_standing => piece.home
+    :moved(plot, _) => land.center(plot)
+    :walked(_) => piece.owner?.hut
+    :buried(_) => none
+  }
+}
+
+pub fn Village.holder(self, plot: Plot) -> Piece? {
+  Piece.all.first_where(piece => @fate(piece).plot() == plot)
+}
+
+pub fn Village.cargo(self) -> List<Piece> { Piece.all.filter(piece => @fate(piece) is :on_cart(_)) }
+
+pub fn Village.cargo_weight(self) -> Int { @cargo().sum(piece => piece.weight) }
+
+pub fn Village.has_gone(self, family: Family) -> Bool { @fate(family.piece).is_settled() }
+
+// How near the lava has to come before a family agrees to go.
+pub fn Village.alarm_paces(self, family: Family) -> Int {
+  family.alarm_paces + paces_per_example * family.heeds.count(other => @has_gone(other))
+}
+
+pub fn Village.agrees(self, family: Family) -> Bool {
+  @lava.is_within(@alarm_paces(family), family.piece.home, @month)
+}
+
+// How many carts will leave before the lava reaches a piece, counting this month's. It's none if
+// the piece is in no danger.
+pub fn Village.carts_left_for(self, piece: Piece) -> Int? {
+  if @fate(piece).is_settled() { return none }
+  for months in (@month + 1)..=cart_count {
+    if @lava.covers(piece.home, months) { return months - @month }
+  }
+
+  none
+}
+
+// Why a piece can't go on this month's cart, to whatever plot.
+pub fn Village.refusal(self, piece: Piece) -> Refusal? {
+  if @fate(piece).is_settled() { return :already_settled }
+  if piece.owner is some(family) and not @agrees(family) { return :unwilling(family) }
+  if @fate(piece) == :at_home and @cargo_weight() + piece.weight > cart_capacity {
+    return :too_heavy
+  }
+
+  none
+}
+
+// Puts a piece on the cart, or changes its plot if it's there already.
+pub fn Village.load(edit self, piece: Piece, plot: Plot) {
+  spec is_allowed = piece.owner is not some(family) or old @agrees(family)
+  spec has_room =
+    old @fate(piece) is :on_cart(_) or old @cargo_weight() + piece.weight <= cart_capacity
+  spec is_free = every other: Piece { other == piece or old @fate(other).plot() != plot }
+  claim succeeds == (not old @fate(piece).is_settled() and is_allowed and has_room and is_free)
+  claim if fails { identical(self, old self) } else { @fate(piece) == :on_cart(plot) }
+  claim every other: Piece { other == piece or @fate(other) == old @fate(other) }
+
+  if @refusal(piece) is some(reason) { fail reason }
+  if @holder(plot) is some(holder) and holder != piece { fail Refusal.plot_taken }
+  @fates[Int(piece)] = :on_cart(plot)
+}
+
+// The cart crosses first, and then the lava has its month.
+pub fn Village.send_cart(edit self) {
+  claim @month == min(old @month + 1, cart_count)
+
+  // A fate is settled just once.
+  claim every piece: Piece {
+    if old @fate(piece).is_settled() { @fate(piece) == old @fate(piece) }
+  }
+
+  // What was loaded arrives at its plot, and nothing else is given one.
+  claim every piece: Piece {
+    if old @fate(piece) is :on_cart(plot) { @fate(piece) == :moved(plot, old @month) }
+  }
+
+  claim every piece: Piece { @fate(piece).plot() == old @fate(piece).plot() }
+
+  // A thing at home is buried just when the lava covers it.
+  claim every piece: Piece {
+    if old @fate(piece) == :at_home and not piece.is_family() {
+      (@fate(piece) is :buried(_)) == @lava.covers(piece.home, @month)
+    }
+  }
+
+  // Nobody is turned out, and nothing is given up, while there's still time.
+  claim every piece: Piece {
+    if old @fate(piece) == :at_home and not @is_over() and not @lava.covers(piece.home, @month) {
+      @fate(piece) == :at_home
+    }
+  }
+
+  if @is_over() { return }
+  @fates = Piece.all.map(piece => @next_fate(piece))
+  @month += 1
+}
+
+fn Village.next_fate(self, piece: Piece) -> Fate {
+  if @fate(piece) is :on_cart(plot) { return :moved(plot, @month) }
+  if @fate(piece).is_settled() { return @fate(piece) }
+
+  is_reached = @lava.covers(piece.home, @month + 1)
+  if not is_reached and @month + 1 < cart_count { return :at_home }
+  if piece.is_family() { return :walked(@month) }
+  if is_reached { :buried(@month) } else { :left_standing }
+}
