@@ -1,4 +1,5 @@
 // The lava is a heap of round lobes, each of which arrives on its own day and then stays for good.
+import json { Json }
 import ./land { Point }
 
 pub const days_in_month = 30
@@ -27,6 +28,7 @@ pub fn Lava.paces_from(self, point: Point, months: Int) -> Int? {
 
 // The way that the lava takes through the village.
 pub type Course = plaza
+pub Course is Json
 
 pub fn Course.lava(self) -> Lava {
   var lobes = @tongues().flat_map(bends => fill_in(bends))

@@ -1,4 +1,5 @@
 // Who and what there is to move.
+import json { Json }
 import ./land { Point }
 
 // A piece is anything that can ride on the cart, whether a family or a thing. Its owner has to
@@ -30,6 +31,8 @@ pub table Piece | weight: Int | owner: Family? | home: Point {
   hives         | 1           | none           | Point(402, 414)
   bench         | 1           | :fausto        | Point(490, 418)
 }
+
+pub Piece is Json
 
 // A family agrees to go once the lava is within `alarm_paces` of its door, and sooner if those that
 // it `heeds` have gone. If it has to leave on foot, it ends up in its `hut` on the river road.

@@ -1,0 +1,116 @@
+// A custom's standing is never stored. It's worked out from where everyone and everything is now.
+import ./pieces { Piece }
+import ./village { Village }
+
+// A custom that's lost may live on in its `blend`, which it shares with one other custom.
+pub table Custom | needs: List<Piece>                | blend: Blend {
+  seed_blessing  | [:rangels, :crib, :cross]         | :honeyed_seed
+  telling_bees   | [:fausto, :hives, :bench]         | :honeyed_seed
+  first_tortilla | [:rangels, :ortegas, :grindstone] | :blue_tortillas
+  brides_blue    | [:tapias, :loom, :dye_vat]        | :blue_tortillas
+  souls_supper   | [:ortegas, :oven, :long_table]    | :table_dance
+  purple_waltz   | [:bravos, :drum, :jacaranda]      | :table_dance
+  bread_bell     | [:ortegas, :anselmo, :bell]       | :iron_angelus
+  anvil_salute   | [:bravos, :galvans, :anvil]       | :iron_angelus
+  saints_walk    | [:anselmo, :bravos, :saint]       | :radio_sermon
+  radio_night    | [:galvans, :tapias, :radio]       | :radio_sermon
+  measuring      | [:tapias, :chela, :door]          | :disputed_inch
+  pear_quarrel   | [:chela, :fausto, :pear_tree]     | :disputed_inch
+}
+
+// A new custom, made by a family from one old custom and a thing from the other.
+pub table Blend  | family: Piece | thing: Piece {
+  honeyed_seed   | :rangels      | :hives
+  blue_tortillas | :tapias       | :grindstone
+  table_dance    | :bravos       | :long_table
+  iron_angelus   | :anselmo      | :anvil
+  radio_sermon   | :anselmo      | :radio
+  disputed_inch  | :tapias       | :pear_tree
+}
+
+pub fn Blend.parents(self) -> List<Custom> { Custom.all.filter(custom => custom.blend == self) }
+
+pub fn Blend.needs(self) -> List<Piece> { [@family, @thing] }
+
+pub type Loss = buried(Piece) | left_behind(Piece) | walked(Piece) | too_far(Piece, Piece)
+
+// A custom is `parted` while the river divides it. Nobody keeps it then, but it isn't lost yet.
+pub type Standing = in_old_village | parted | kept | merged | lapsed(Loss)
+
+pub fn Standing.is_alive(self) -> Bool { self is :in_old_village | :kept }
+
+pub fn standing(village: Village, custom: Custom) -> Standing {
+  claim result.is_alive() == every a in custom.needs {
+    every b in custom.needs { within_100_paces(village, a, b) }
+  }
+
+  // What's called kept has really crossed the river, so the lava can't take it back.
+  claim if result == :kept {
+    every piece in custom.needs { village.fate(piece) is :moved(_, _) }
+  }
+
+  claim if result == :merged {
+    within_100_paces(village, custom.blend.family, custom.blend.thing)
+  }
+
+  if are_together(village, custom.needs) {
+    has_crossed = custom.needs.all(piece => village.fate(piece) is :moved(_, _))
+    return if has_crossed { :kept } else { :in_old_village }
+  }
+
+  cause = loss(village, custom) else return :parted
+  if has_begun(village, custom.blend) { :merged } else { :lapsed(cause) }
+}
+
+spec fn within_100_paces(village: Village, a: Piece, b: Piece) -> Bool {
+  village.position(a) is some(p)
+    and village.position(b) is some(q)
+    and (p.x - q.x) * (p.x - q.x) + (p.y - q.y) * (p.y - q.y) <= 100 * 100
+}
+
+// People only make a new custom once both of the old ones are past saving.
+pub fn has_begun(village: Village, blend: Blend) -> Bool {
+  are_close(village, blend.family, blend.thing)
+    and blend.parents().all(custom => loss(village, custom) is not none)
+}
+
+pub fn are_close(village: Village, a: Piece, b: Piece) -> Bool {
+  village.position(a) is some(here)
+    and village.position(b) is some(there)
+    and here.is_close_to(there)
+}
+
+fn are_together(village: Village, pieces: [Piece]) -> Bool {
+  pieces.all(a => pieces.all(b => are_close(village, a, b)))
+}
+
+// What has put a custom past saving, if anything has.
+pub fn loss(village: Village, custom: Custom) -> Loss? {
+  needs = custom.needs
+  if needs.first_where(it => village.fate(it) is :buried(_)) is some(thing) {
+    return :buried(thing)
+  }
+
+  if needs.first_where(it => village.fate(it) is :walked(_)) is some(family) {
+    return :walked(family)
+  }
+
+  moved = needs.filter(piece => village.fate(piece) is :moved(_, _))
+  for a in moved {
+    if moved.first_where(b => not are_close(village, a, b)) is some(far) { return :too_far(a, far) }
+  }
+
+  :left_behind(try needs.first_where(piece => village.fate(piece) == :left_standing))
+}
+
+pub fn needing(piece: Piece) -> List<Custom> {
+  Custom.all.filter(custom => custom.needs.has(piece))
+}
+
+pub fn kept(village: Village) -> List<Custom> {
+  Custom.all.filter(custom => standing(village, custom) == :kept)
+}
+
+pub fn blends(village: Village) -> List<Blend> {
+  Blend.all.filter(blend => has_begun(village, blend))
+}

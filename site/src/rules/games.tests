@@ -1,0 +1,44 @@
+// Games for other tests to use. The plots are numbered like this.
+//
+//      0   1   2   3   4        High Street
+//    5   6   7   8   9  10      Pine Lane
+//     11  12   ~  13  14        Spring Street
+//   15  16  17  18  19  20      Middle Street
+//     21  22  23  24  25        Ox Lane
+//   26  27  28  29  30  31      Low Street
+import ./land { Plot }
+import ./logbook { Load, Logbook }
+import ./pieces { Piece }
+
+// Sends each trip, and then empty carts until `months` have gone by. No load may be refused.
+pub fn play(trips: List<List<(Piece, Plot)>>, months: Int = 0) -> Logbook {
+  var book = Logbook {}
+  for trip in trips {
+    for (piece, plot) in trip {
+      book.load(piece, plot)
+      expect book.cart.has(Load { piece, plot })
+    }
+
+    book.send_cart()
+  }
+
+  for _ in trips.size..months { book.send_cart() }
+  book
+}
+
+// This keeps five customs and merges two. It loses the rest, in each of the four ways.
+pub fn mixed_game() -> Logbook {
+  play(
+    [
+      [(:rangels, 11), (:grindstone, 12), (:hives, 5)],
+      [(:bravos, 23), (:pear_tree, 3)],
+      [(:bell, 22)],
+      [(:ortegas, 16), (:anselmo, 17)],
+      [(:saint, 18), (:galvans, 8), (:drum, 29)],
+      [(:tapias, 7), (:chela, 2)],
+      [(:door, 1), (:anvil, 24)],
+      [(:jacaranda, 28)],
+    ],
+    months: 10,
+  )
+}
