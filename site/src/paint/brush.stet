@@ -2,11 +2,15 @@
 import browser
 import math { tau }
 import ../rules/land { Point }
+import ./figures { Shape }
 
 pub type Pen = CanvasRenderingContext2D
 
 pub const ink = "#3b2a20"
 pub const paper = "#fbf3df"
+
+const typeface =
+  `"Iowan Old Style", "Palatino Linotype", Palatino, Georgia, "Liberation Serif", serif`
 
 // A place in the picture, which unlike a Point may be between two paces.
 pub data Spot { x: F64, y: F64 }
@@ -67,4 +71,28 @@ pub fn placed(pen: Pen, at: Spot, scale: F64, paint: fn()) {
   pen.scale(scale, scale)
   paint()
   pen.restore()
+}
+
+pub fn paint_shapes(pen: Pen, shapes: [Shape], at: Spot, scale: F64) {
+  for shape in shapes {
+    placed(pen, at.plus(shape.x * scale, 0.0), scale * shape.scale, () => {
+      if shape.line is some(width) {
+        stroke(pen, shape.color, width, shape.path)
+      } else {
+        fill(pen, shape.color, shape.path)
+        stroke(pen, ink, 1.1, shape.path)
+      }
+    })
+  }
+}
+
+// The words are centered, and have a halo so that they can be read on any ground.
+pub fn write(pen: Pen, words: Str, at: Spot, style: Str, color: Str, halo: Str = paper) {
+  pen.font = "{style} {typeface}"
+  pen.text_align = :center
+  pen.stroke_style = halo
+  pen.line_width = 3.5
+  pen.stroke_text(words, at.x, at.y)
+  pen.fill_style = color
+  pen.fill_text(words, at.x, at.y)
 }

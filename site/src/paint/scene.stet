@@ -3,6 +3,7 @@
 import ../rules/lava { days_in_month }
 import ../rules/village { Village, cart_count }
 import ./brush { Pen }
+import ./settlement
 import ./terrain
 import ./volcano
 
@@ -14,6 +15,8 @@ pub fn Scene.paint_land(self, pen: Pen) {
   terrain.paint(pen, @day() / F64(cart_count * days_in_month))
   volcano.paint_lava(pen, @village.lava, @day())
   volcano.paint_cone(pen, @day())
+  settlement.paint_shells(pen, @village)
+  settlement.paint_pieces(pen, @village)
 }
 
 pub fn Scene.paint_air(self, pen: Pen, seconds: F64) {

@@ -10,7 +10,7 @@ const days_to_cool = 110.0
 
 // The cone's shape is drawn 100 high, and then scaled.
 fn cone_scale(day: F64) -> F64 {
-  mix(0.46, 1.4, share_of(day, 0.0, F64(cart_count * days_in_month)).sqrt())
+  mix(0.78, 1.45, share_of(day, 0.0, F64(cart_count * days_in_month)))
 }
 
 fn cone_foot() -> Spot { spot(vent).plus(0.0, 8.0) }
