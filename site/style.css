@@ -7,7 +7,28 @@
   --font-heading: var(--font-sans);
   --font-size: 1rem;
   --radius: 6px;
+  --paper: #fbf3df;
+  --night: #2b211e;
+  --lava: #a82a14;
+  --leaf: #2f6a2c;
 }
 
-.valley { position: relative; width: 100%; aspect-ratio: 1200 / 760; }
-.valley canvas { position: absolute; inset: 0; width: 100%; height: 100%; }
+body, .page { background: var(--night); }
+
+.page { display: grid; grid-template-columns: minmax(0, 1fr); gap: 0.6rem; padding: 0.6rem; }
+.stage, .margin { display: flex; flex-direction: column; gap: 0.6rem; min-width: 0; }
+.sheet { padding: 0.8rem 1rem; border-radius: 8px; background: var(--paper); color: #3b2a20; }
+svg.portrait { flex: none; width: var(--portrait, 3.2rem); height: auto; }
+
+/* In a wide window, the map is as large as will leave the cart in view, and the margin scrolls. */
+@media (min-width: 960px) {
+  .page {
+    grid-template-columns: minmax(0, max(36rem, (100dvh - 10.4rem) * 1200 / 760)) clamp(20rem, 28vw, 27rem);
+    justify-content: center;
+  }
+
+  .margin { contain: size; min-height: calc(100dvh - 4.4rem); }
+}
+
+/* The zoom buttons go in the sky, where they hide nothing. */
+.frame .zoomable-buttons { inset: 0.5rem 0.5rem auto auto; }

@@ -1,12 +1,20 @@
-import ./paint/scene { Scene }
-import ./picture { Picture }
-import ./rules/logbook { Logbook }
+import widgets/dialog
+import widgets/toasts
+import ./game
+import ./views/card { Card }
+import ./views/cart { Cart }
+import ./views/masthead { Masthead }
+import ./views/valley { Valley }
 
 view Page() {
-  <main class="page">
-    <header class="masthead"><h1>"The Hill in Our Corn"</h1></header>
-    <div class="valley">
-      <Picture scene={Scene { village: Logbook {}.village() }} label="A map of the valley"/>
+  <main class="page light" on.keydown.escape={game.put_down()}>
+    <Masthead/>
+    <div class="stage">
+      <Valley/>
+      if not game.village.is_over() { <Cart/> }
     </div>
+    <aside class="margin"><Card/></aside>
+    <dialog.ConfirmDialog/>
+    <toasts.ToastList/>
   </main>
 }

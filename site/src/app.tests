@@ -1,4 +1,6 @@
 import test_tabs { css, open_tab, role }
+import ./player { load, open_game, text }
+import ./rules/games { play }
 
 with test_tabs
 
@@ -6,4 +8,101 @@ test "the page opens on the valley" {
   tab = open_tab("/")
   expect tab.texts(css("h1")) == ["The Hill in Our Corn"]
   expect tab.is_visible(role(:img, "A map of the valley"))
+  expect text(tab, ".date") == "March 1943 · cart 1 of 10"
+  expect tab.is_disabled("Take back a month")
+}
+
+test "a cart is loaded and sent, and its load can't be moved again" {
+  tab = open_game()
+  load(tab, "The Rangels", "1 High Street")
+  load(tab, "The grindstone", "2 Pine Lane")
+  expect text(tab, ".weight") == "The cart holds 3 of 4"
+  tab.click("Send the cart")
+  expect text(tab, ".date, .weight") == "April 1943 · cart 2 of 10 | The cart holds 0 of 4"
+  load(tab, "2 Pine Lane: the grindstone", "3 Low Street")
+  expect text(tab, ".whereabouts") == "Moved to 2 Pine Lane in March."
+  expect tab.is_visible("It's too late to move the grindstone.")
+}
+
+test "each mistake in loading is explained, and loads nothing" {
+  tab = open_game()
+  tab.click("1 High Street")
+  expect tab.is_visible("First choose a family or a thing in the old village.")
+  load(tab, "The oven", "1 High Street")
+  expect text(tab, ".refused") == "The Ortegas won't part with the oven yet."
+  load(tab, "The beehives", "1 High Street")
+  load(tab, "The bell", "2 High Street")
+  expect text(tab, ".refused") == "There's no room on this cart for the bell."
+  expect text(tab, ".weight") == "The cart holds 1 of 4"
+}
+
+test "a load can be sent elsewhere, unloaded, or put down by Escape" {
+  tab = open_game()
+  load(tab, "The bell", "1 High Street")
+  load(tab, "1 High Street: the bell", "2 Ox Lane")
+  expect tab.is_visible("2 Ox Lane: the bell") and tab.is_visible("1 High Street")
+  tab.click("Unload the bell")
+  tab.click("The bell")
+  tab.press("escape")
+  tab.click("2 Ox Lane")
+  expect text(tab, ".weight") == "The cart holds 0 of 4"
+}
+
+test "a family says what would persuade it, and that does" {
+  tab = open_game(book: play([], months: 1))
+  tab.click("The Ortegas")
+  expect text(tab, ".whereabouts") == "The lava arrives in July, after 4 more carts."
+  expect text(tab, ".reason")
+    == "The lava is 160 paces from the house, and has to come within 30. That grows by 100 if the Rangels have gone, and by 100 if Father Anselmo has gone."
+  load(tab, "The Rangels", "1 High Street")
+  tab.click("Send the cart")
+  load(tab, "The Ortegas", "2 High Street")
+  expect text(tab, ".weight") == "The cart holds 2 of 4"
+}
+
+test "the warning names what this month will take, and follows the load" {
+  tab = open_game(book: play([], months: 2))
+  expect text(tab, ".cost") == "The lava will bury the grindstone. The Rangels will have to walk."
+  load(tab, "The Rangels", "1 High Street")
+  expect text(tab, ".cost") == "The lava will bury the grindstone."
+}
+
+test "a second press doesn't waste a month without asking" {
+  tab = open_game()
+  load(tab, "The bell", "1 High Street")
+  tab.click("Send the cart")
+  tab.click("Send the cart")
+  tab.click("Cancel")
+  expect text(tab, ".date") == "April 1943 · cart 2 of 10"
+  tab.click("Send the cart")
+  tab.click("Send it empty")
+  expect text(tab, ".date") == "May 1943 · cart 3 of 10"
+}
+
+test "a half-loaded cart lasts through a reload, and a month can be taken back" {
+  tab = open_game(book: play([[(:bell, 0)]]))
+  load(tab, "The big drum", "2 Ox Lane")
+  tab.reload()
+  expect text(tab, ".date, .weight") == "April 1943 · cart 2 of 10 | The cart holds 1 of 4"
+  tab.click("Take back a month")
+  expect text(tab, ".date, .weight") == "March 1943 · cart 1 of 10 | The cart holds 4 of 4"
+}
+
+test "two tabs share one cart, and can't overload it between them" {
+  tab = open_game()
+  other = open_tab("/")
+  other.click("The corn crib")
+  load(tab, "The bell", "1 High Street")
+  other.click("2 Ox Lane")
+  expect other.is_visible("Unload the bell") and tab.count(css(".load")) == 1
+}
+
+test "the game goes on with a damaged save, or with no room to save" {
+  tab = open_game()
+  tab.store(:local, "logbook", `{"trips":[[{"piece":"bell","plot":99}]]}`)
+  tab.reload()
+  tab.set_storage_full(true)
+  load(tab, "The bell", "1 High Street")
+  tab.click("Send the cart")
+  expect text(tab, ".date") == "April 1943 · cart 2 of 10"
 }

@@ -6,7 +6,7 @@ import ./figures { Shape }
 
 pub type Pen = CanvasRenderingContext2D
 
-pub const ink = "#3b2a20"
+pub const ink: Literal = "#3b2a20"
 pub const paper = "#fbf3df"
 
 const typeface =

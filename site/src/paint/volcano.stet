@@ -77,6 +77,18 @@ pub fn paint_lava(pen: Pen, lava: Lava, day: F64) {
   for blob in all { paint_crust(pen, blob) }
 }
 
+// Tints the ground that will be covered by `day`.
+pub fn paint_forecast(pen: Pen, lava: Lava, day: F64) {
+  pen.begin_path()
+  for blob in blobs(lava, day) {
+    pen.move_to(blob.at.x, blob.at.y)
+    pen.arc(blob.at.x, blob.at.y, blob.radius, 0, tau)
+  }
+
+  pen.fill_style = "rgb(214 50 20 / 0.24)"
+  pen.fill()
+}
+
 fn paint_crust(pen: Pen, blob: Blob) {
   for i in 0..9 {
     angle = scatter(i, blob.seed + 100) * tau

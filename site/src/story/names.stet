@@ -46,3 +46,16 @@ pub fn capitalized(text: Str) -> Text {
   first = text.first_bytes(1)
   first.upper_ascii() + text[first.size..]
 }
+
+pub fn list(pieces: [Piece]) -> Text { join(pieces.map(piece => name(piece))) }
+
+pub fn join(items: [Text]) -> Text {
+  if items.size < 2 { return items.join("") }
+  "{items[..items.size - 1].join(", ")} and {items[items.size - 1]}"
+}
+
+const months: List<Text> = [
+  "March", "April", "May", "June", "July", "August", "September", "October", "November", "December",
+]
+
+pub fn month_name(month: Int) -> Text { months[month] }

@@ -1,8 +1,8 @@
 // The two canvases, and the loop that keeps them painted.
 import browser
-import ./paint/brush { Pen }
-import ./paint/scene { Scene }
-import ./rules/land
+import ../paint/brush { Pen }
+import ../paint/scene { Scene }
+import ../rules/land
 
 // A canvas is never coarser than this, so that it stays sharp when a phone zooms in on it.
 const fewest_pixels = 1500

@@ -1,0 +1,50 @@
+// The page's state, and all that the player can do to it.
+import storage
+import widgets/dialog
+import widgets/toasts
+import ./rules/land { Plot }
+import ./rules/logbook { Logbook }
+import ./rules/pieces { Piece }
+import ./story/remarks
+
+live saved = storage.slot("logbook", Logbook {})
+
+pub live village = @saved.value.village()
+
+pub var picked: Piece? = none
+
+pub fn pick(piece: Piece) { @picked = piece }
+
+pub fn put_down() { @picked = none }
+
+pub fn choose_plot(plot: Plot) {
+  if @village.holder(plot) is some(holder) { return pick(holder) }
+  piece = @picked else return toasts.show("First choose a family or a thing in the old village.")
+  if @village.refusal(piece) is some(refusal) {
+    return toasts.show(remarks.refusal(piece, refusal))
+  }
+
+  @saved.change(it => it.load(piece, plot))
+  put_down()
+}
+
+pub fn unload(piece: Piece) { @saved.change(it => it.unload(piece)) }
+
+pub action send_cart() {
+  skip if running
+
+  if @village.cargo().is_empty() {
+    detail = "The month will pass, and the lava won't wait."
+    if not await dialog.confirm("Send the cart empty?", detail: detail, accept: "Send it empty") {
+      return
+    }
+  }
+
+  @saved.change(it => it.send_cart())
+  put_down()
+}
+
+pub fn take_back() {
+  @saved.change(it => it.take_back())
+  put_down()
+}

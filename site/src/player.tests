@@ -1,0 +1,28 @@
+// Steps that the page tests share.
+import json
+import test_tabs { BrowserTab, TestColor, css, open_blank_tab, wait }
+import ./rules/logbook { Logbook }
+
+// Opens the page on a saved game, with few frames, since each is slow to paint.
+pub fn open_game(book: Logbook = Logbook {}, is_still: Bool = true) -> BrowserTab {
+  tab = open_blank_tab()
+  tab.set_reduced_motion(is_still)
+  tab.set_frame_rate(4)
+  tab.store(:local, "logbook", json.encode(book))
+  tab.visit("/")
+  tab
+}
+
+pub fn load(tab: BrowserTab, piece: Str, address: Str) {
+  tab.click(piece)
+  tab.click(address)
+}
+
+// The color of the land at a point of the map, in paces.
+pub fn color(tab: BrowserTab, x: Int, y: Int) -> TestColor {
+  wait(300ms)
+  scale = tab.bounding_box(css("#land")).width / 1200.0
+  tab.color_at(css("#land"), F64(x) * scale, F64(y) * scale)
+}
+
+pub fn text(tab: BrowserTab, selector: Str) -> Text { tab.texts(css(selector)).join(" | ") }

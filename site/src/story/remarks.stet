@@ -1,0 +1,66 @@
+// What the page says about a piece as things stand.
+import ../rules/land
+import ../rules/pieces { Family, Piece }
+import ../rules/village { Refusal, Village, paces_per_example }
+import ./names { month_name, name, title }
+
+pub fn whereabouts(village: Village, piece: Piece) -> Text {
+  match village.fate(piece) {
+    :at_home => forecast(village, piece)
+    :on_cart(plot) => "On the cart, bound for {land.address(plot)}."
+    :moved(plot, month) => "Moved to {land.address(plot)} in {month_name(month)}."
+    :walked(month) => "Walked out to the river huts in {month_name(month)}."
+    :buried(month) => "Buried in {month_name(month)}."
+    :left_standing => "Left standing in the old village."
+  }
+}
+
+fn forecast(village: Village, piece: Piece) -> Text {
+  carts = village.carts_left_for(piece) else return "Not in the lava's path."
+  if carts == 1 {
+    return "The lava arrives this month. This cart is the last chance."
+  }
+
+  "The lava arrives in {month_name(village.month + carts - 1)}, after {carts} more carts."
+}
+
+// What it would take for a family to agree.
+pub fn reluctance(village: Village, family: Family) -> Text {
+  paces = village.lava.paces_from(family.piece.home, village.month)
+    else return "There's no lava to be seen."
+  danger = "The lava is {paces.with_noun("pace", "paces")} from the house, and has to come within {village.alarm_paces(family)}."
+  examples = family.heeds.filter(other => not village.has_gone(other)).map(other => {
+    verb = if other is :anselmo | :chela | :fausto { "has" } else { "have" }
+    "by {paces_per_example} if {name(other.piece)} {verb} gone"
+  })
+
+  if examples.is_empty() { danger } else { "{danger} That grows {examples.join(", and ")}." }
+}
+
+pub fn refusal(piece: Piece, reason: Refusal) -> Text {
+  match reason {
+    :already_settled => "It's too late to move {name(piece)}."
+    :unwilling(_) if piece.is_family() => "{title(piece)} won't go yet."
+    :unwilling(family) => "{title(family.piece)} won't part with {name(piece)} yet."
+    :too_heavy => "There's no room on this cart for {name(piece)}."
+    :plot_taken => "That plot is taken."
+  }
+}
+
+// What this month will cost, if the cart leaves as it is.
+pub fn warning(village: Village) -> Text {
+  var next = copy village
+  next.send_cart()
+  waiting = Piece.all.filter(piece => village.fate(piece) == :at_home)
+  buried = waiting.filter(piece => next.fate(piece) is :buried(_))
+  walkers = waiting.filter(piece => next.fate(piece) is :walked(_))
+
+  var sentences = List<Text>()
+  if next.is_over() { sentences.push("This is the last cart.") }
+  if not buried.is_empty() { sentences.push("The lava will bury {names.list(buried)}.") }
+  if not walkers.is_empty() {
+    sentences.push("{names.capitalized(names.list(walkers))} will have to walk.")
+  }
+
+  sentences.join(" ")
+}

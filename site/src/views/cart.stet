@@ -1,0 +1,35 @@
+// The bar under the map, which shows this month's load and sends it.
+import icons { Icon }
+import ../game
+import ../rules/village { cart_capacity }
+import ../story/names
+import ../story/remarks
+import ./portrait { Portrait }
+
+pub view Cart() {
+  live weight = game.village.cargo_weight()
+
+  <section class="sheet cart" aria-label="The cart" tabindex="-1">
+    <div class="bed">
+      for piece in game.village.cargo() {
+        <button
+          class="load"
+          style.grid-column="span {piece.weight}"
+          aria-label="Unload {names.name(piece)}"
+          on.click={game.unload(piece)}
+        >
+          <Portrait piece={piece}/>
+          <Icon name={icons.x}/>
+        </button>
+      }
+      for space in @weight..cart_capacity key space { <div class="space"></div> }
+    </div>
+    <div class="outlook" role="status">
+      <strong class="weight">"The cart holds {@weight} of {cart_capacity}"</strong>
+      <p class="cost">{remarks.warning(game.village)}</p>
+    </div>
+    <button class="primary" on.click={game.send_cart()}>
+      "Send the cart"<Icon name={icons.arrow_right}/>
+    </button>
+  </section>
+}

@@ -1,0 +1,31 @@
+import icons { Icon }
+import ../game
+import ../rules/village { cart_count }
+import ../story/names
+
+pub view Masthead() {
+  live month = game.village.month
+
+  <header class="dark">
+    <h1>"The Hill in Our Corn"</h1>
+    <div class="calendar">
+      <p class="date">
+        if game.village.is_over() {
+          "New Year, 1944"
+        } else {
+          "{names.month_name(@month)} 1943 · cart {@month + 1} of {cart_count}"
+        }
+      </p>
+      <div class="months" aria-hidden="true">
+        for each in 0..cart_count {
+          <i class.past={each < @month} class.now={each == @month}></i>
+        }
+      </div>
+    </div>
+    <div class="row">
+      <button class="ghost small" disabled={@month == 0} on.click={game.take_back()}>
+        <Icon name={icons.undo_2}/>"Take back a month"
+      </button>
+    </div>
+  </header>
+}

@@ -1,0 +1,22 @@
+.frame { border-radius: 8px; overflow: hidden; }
+
+/* The frame fits itself to its picture, so the map asks for more room than it can have. */
+.valley { position: relative; width: 100vw; max-width: 100%; aspect-ratio: 1200 / 760; }
+.valley :global(canvas) { position: absolute; inset: 0; width: 100%; height: 100%; }
+
+.target {
+  position: absolute;
+  width: 6.2%;
+  height: 8.6%;
+  min-width: 0;
+  min-height: 0;
+  padding: 0;
+  translate: -50% -50%;
+  border-radius: 40%;
+  background: none;
+  cursor: pointer;
+}
+
+@media (hover: hover) {
+  .target:hover { box-shadow: 0 0 0 2px #fffbe9; }
+}

@@ -1,0 +1,56 @@
+// The map. The canvas does all the drawing, and unseen buttons lie over it, so that the pointer,
+// the keyboard and a screen reader can all play.
+import extra/zoomable { Zoomable }
+import ../game
+import ../paint/scene { Scene }
+import ../rules/land { Plot, Point }
+import ../rules/pieces { Piece }
+import ../story/names
+import ./picture { Picture }
+
+live scene = Scene { village: game.village, picked: game.picked }
+
+pub view Valley() {
+  <Zoomable label="The valley" most={4.0} class="frame">
+    <div class="valley">
+      <Picture scene={@scene} label="A map of the valley"/>
+      <Targets/>
+    </div>
+  </Zoomable>
+}
+
+view Targets() {
+  for piece in Piece.all {
+    if game.village.fate(piece) is not :moved(_, _)
+        and game.village.position(piece) is some(point) {
+      <Target
+        at={point}
+        aria-label={names.title(piece)}
+        aria-pressed={game.picked == piece}
+        on.click={game.pick(piece)}
+      />
+    }
+  }
+  for plot in land.plots() {
+    <Target at={land.center(plot)} aria-label={plot_label(plot)} on.click={game.choose_plot(plot)}/>
+  }
+}
+
+fn plot_label(plot: Plot) -> Text {
+  holder = game.village.holder(plot) else return land.address(plot)
+  "{land.address(plot)}: {names.name(holder)}"
+}
+
+// The frame would take two quick clicks on a target as a wish to zoom, so it hears only fingers.
+view Target(at: Point, ...button) {
+  left = 100.0 * F64(at.x) / F64(land.width)
+  top = 100.0 * F64(at.y) / F64(land.height)
+  <button
+    class="plain target"
+    style.left="{left}%"
+    style.top="{top}%"
+    on.pointerdown={if not event.touch { event.stop_propagation() }}
+    on.dblclick={event.stop_propagation()}
+    ...
+  ></button>
+}
