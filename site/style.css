@@ -28,6 +28,7 @@ svg.portrait { flex: none; width: var(--portrait, 3.2rem); height: auto; }
   }
 
   .margin { contain: size; min-height: calc(100dvh - 4.4rem); }
+  .notebook { flex: 1; min-height: 0; overflow-y: auto; }
 }
 
 /* The zoom buttons go in the sky, where they hide nothing. */

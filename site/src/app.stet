@@ -3,6 +3,7 @@ import widgets/toasts
 import ./game
 import ./views/card { Card }
 import ./views/cart { Cart }
+import ./views/custom_list { CustomList }
 import ./views/masthead { Masthead }
 import ./views/valley { Valley }
 
@@ -13,7 +14,7 @@ view Page() {
       <Valley/>
       if not game.village.is_over() { <Cart/> }
     </div>
-    <aside class="margin"><Card/></aside>
+    <aside class="margin"><Card/><section class="sheet notebook"><CustomList/></section></aside>
     <dialog.ConfirmDialog/>
     <toasts.ToastList/>
   </main>

@@ -62,9 +62,10 @@ test "a family says what would persuade it, and that does" {
 
 test "the warning names what this month will take, and follows the load" {
   tab = open_game(book: play([], months: 2))
-  expect text(tab, ".cost") == "The lava will bury the grindstone. The Rangels will have to walk."
+  expect text(tab, ".cost")
+    == "The lava will bury the grindstone. The Rangels will have to walk. First Tortilla will lapse."
   load(tab, "The Rangels", "1 High Street")
-  expect text(tab, ".cost") == "The lava will bury the grindstone."
+  expect text(tab, ".cost") == "The lava will bury the grindstone. First Tortilla will lapse."
 }
 
 test "a second press doesn't waste a month without asking" {

@@ -7,6 +7,7 @@ import ./brush { Pen }
 import ./marks
 import ./settlement
 import ./terrain
+import ./threads
 import ./volcano
 
 pub data Scene { village: Village, picked: Piece? }
@@ -23,6 +24,8 @@ pub fn Scene.paint_land(self, pen: Pen) {
   volcano.paint_cone(pen, @day())
   settlement.paint_shells(pen, @village)
   marks.paint_plots(pen, @village, @picked is some(piece) and @village.refusal(piece) is none)
+  threads.paint_circles(pen, @village)
+  if @picked is some(piece) { threads.paint_ties(pen, @village, piece) }
   if @picked is some(piece) and @village.position(piece) is some(point) {
     marks.paint_halo(pen, point)
   }
@@ -30,6 +33,10 @@ pub fn Scene.paint_land(self, pen: Pen) {
   settlement.paint_pieces(pen, @village)
   marks.paint_promises(pen, @village)
   if @picked is some(piece) { marks.paint_alarm(pen, @village, piece) }
+  if @picked is some(piece) and @village.refusal(piece) is none {
+    threads.paint_hints(pen, @village, piece)
+  }
+
   marks.paint_badges(pen, @village)
 }
 

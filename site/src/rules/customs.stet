@@ -111,6 +111,21 @@ pub fn kept(village: Village) -> List<Custom> {
   Custom.all.filter(custom => standing(village, custom) == :kept)
 }
 
+pub fn lapsed(village: Village) -> List<Custom> {
+  Custom.all.filter(custom => standing(village, custom) is :lapsed(_))
+}
+
 pub fn blends(village: Village) -> List<Blend> {
   Blend.all.filter(blend => has_begun(village, blend))
+}
+
+// What became of the customs between one time and a later one.
+pub data Changes { kept: List<Custom>, begun: List<Blend>, lapsed: List<Custom> }
+
+pub fn changes(before: Village, after: Village) -> Changes {
+  Changes {
+    kept: kept(after).filter(custom => standing(before, custom) != :kept),
+    begun: blends(after).filter(blend => not has_begun(before, blend)),
+    lapsed: lapsed(after).filter(custom => standing(before, custom) is not :lapsed(_)),
+  }
 }

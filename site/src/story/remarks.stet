@@ -1,7 +1,9 @@
 // What the page says about a piece as things stand.
+import ../rules/customs
 import ../rules/land
 import ../rules/pieces { Family, Piece }
 import ../rules/village { Refusal, Village, paces_per_example }
+import ./lore
 import ./names { month_name, name, title }
 
 pub fn whereabouts(village: Village, piece: Piece) -> Text {
@@ -49,8 +51,7 @@ pub fn refusal(piece: Piece, reason: Refusal) -> Text {
 
 // What this month will cost, if the cart leaves as it is.
 pub fn warning(village: Village) -> Text {
-  var next = copy village
-  next.send_cart()
+  next = a_month_on(village)
   waiting = Piece.all.filter(piece => village.fate(piece) == :at_home)
   buried = waiting.filter(piece => next.fate(piece) is :buried(_))
   walkers = waiting.filter(piece => next.fate(piece) is :walked(_))
@@ -62,5 +63,20 @@ pub fn warning(village: Village) -> Text {
     sentences.push("{names.capitalized(names.list(walkers))} will have to walk.")
   }
 
+  lapsed = customs.changes(village, next).lapsed
+  if not lapsed.is_empty() { sentences.push("{lore.titles(lapsed)} will lapse.") }
   sentences.join(" ")
+}
+
+// What this month will gain, if the cart leaves as it is.
+pub fn promise(village: Village) -> Text {
+  changes = customs.changes(village, a_month_on(village))
+  var gains = changes.begun.map(blend => "begin {lore.of_blend(blend).title}")
+  if not changes.kept.is_empty() { gains.insert(0, "save {lore.titles(changes.kept)}") }
+  if gains.is_empty() { "" } else { "This will {gains.join(", and ")}." }
+}
+
+fn a_month_on(take village: Village) -> Village {
+  village.send_cart()
+  village
 }

@@ -26,7 +26,9 @@ view Details(piece: Piece) {
   if not game.village.fate(piece).is_settled() { <p><em>{names.about(piece)}</em></p> }
   <p class="whereabouts">{remarks.whereabouts(game.village, piece)}</p>
   match game.village.refusal(piece) {
-    none => <p class="advice">"Now choose a plot across the river."</p>
+    none => <p class="advice">
+      "Now choose a plot across the river. A ★ marks any that helps a custom."
+    </p>
     some(:already_settled) => {}
     some(refusal) => {
       <p class="advice refused">{remarks.refusal(piece, refusal)}</p>
@@ -47,6 +49,7 @@ view Guide() {
   <p class="advice">
     "Choose a family or a thing, then a plot across the river. Fill the cart, and send it."
   </p>
+  <p>"A custom lives only while its three parts are side by side, in a triangle."</p>
   <p class="legend muted">
     <span><b class="countdown">"2"</b>" carts until the lava"</span>
     <span><Icon name={icons.lock}/>" hasn't agreed to go"</span>

@@ -6,3 +6,4 @@
 .outlook { flex: 1 1 12rem; line-height: 1.25; }
 .outlook p { margin: 0; font-size: 0.92rem; }
 .cost { color: var(--lava); }
+.gain { margin-left: 0.5rem; color: var(--leaf); }

@@ -26,6 +26,8 @@ pub view Cart() {
     </div>
     <div class="outlook" role="status">
       <strong class="weight">"The cart holds {@weight} of {cart_capacity}"</strong>
+      " "
+      <strong class="gain">{remarks.promise(game.village)}</strong>
       <p class="cost">{remarks.warning(game.village)}</p>
     </div>
     <button class="primary" on.click={game.send_cart()}>

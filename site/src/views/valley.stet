@@ -5,6 +5,8 @@ import ../game
 import ../paint/scene { Scene }
 import ../rules/land { Plot, Point }
 import ../rules/pieces { Piece }
+import ../rules/prospects
+import ../story/lore
 import ../story/names
 import ./picture { Picture }
 
@@ -32,13 +34,28 @@ view Targets() {
     }
   }
   for plot in land.plots() {
-    <Target at={land.center(plot)} aria-label={plot_label(plot)} on.click={game.choose_plot(plot)}/>
+    <Target
+      at={land.center(plot)}
+      aria-label={plot_label(plot)}
+      title={plot_hint(plot)}
+      on.click={game.choose_plot(plot)}
+    />
   }
 }
 
 fn plot_label(plot: Plot) -> Text {
   holder = game.village.holder(plot) else return land.address(plot)
   "{land.address(plot)}: {names.name(holder)}"
+}
+
+// Says in words what the stars on a plot mean.
+fn plot_hint(plot: Plot) -> Text? {
+  piece = try game.picked
+  if game.village.refusal(piece) is not none { return none }
+
+  titles = prospects.helped(game.village, piece, plot).map(custom => lore.of(custom).title)
+    + prospects.blended(game.village, piece, plot).map(blend => lore.of_blend(blend).title)
+  if titles.is_empty() { none } else { "Helps {names.join(titles)}" }
 }
 
 // The frame would take two quick clicks on a target as a wish to zoom, so it hears only fingers.

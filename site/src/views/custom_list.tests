@@ -1,0 +1,56 @@
+import test_tabs { css }
+import ../player { color, load, open_game, text }
+import ../rules/games { mixed_game, play }
+
+with test_tabs
+
+test "a custom is parted, promised by the cart, and then kept" {
+  tab = open_game(book: play([[(:bravos, 6), (:drum, 7)]]))
+  tab.click("The jacaranda")
+  expect text(tab, ".customs h3, .customs .badge") == "Purple Waltz | parted"
+  expect tab.attribute("2 High Street", "title") == "Helps Purple Waltz"
+  expect tab.attribute("3 High Street", "title") is none
+
+  // The star on that plot is the waltz's purple, and the next plot has none.
+  expect color(tab, 877, 273).b == 0xcc and color(tab, 877, 273).r == 0x8a
+  expect color(tab, 955, 273).r > 200
+
+  tab.click("3 High Street")
+  expect text(tab, ".gain") == ""
+  expect text(tab, ".cost").ends_with("Seed Blessing and Purple Waltz will lapse.")
+  load(tab, "The jacaranda", "2 High Street")
+  expect text(tab, ".gain") == "This will save Purple Waltz."
+  expect text(tab, ".cost").ends_with(". Seed Blessing will lapse.")
+
+  grass = color(tab, 877, 316)
+  tab.click("Send the cart")
+  expect color(tab, 877, 316).b > grass.b + 15
+  tab.click("2 High Street: the jacaranda")
+  expect text(tab, ".customs .badge") == "kept"
+  tab.click("Show every custom")
+  expect tab.count(css(".customs li")) == 12
+}
+
+test "the list says how each custom ended, and why" {
+  tab = open_game(book: mixed_game())
+  expect tab.texts(css(".customs .badge")) == [
+    "merged", "merged", "kept", "lapsed", "lapsed", "kept", "kept", "lapsed", "kept", "lapsed",
+    "kept", "lapsed",
+  ]
+  expect tab.texts(css(".cause")) == [
+    "The loom stayed in the old village.",
+    "The oven went under the lava.",
+    "The Bravos and the Galváns were set down too far apart.",
+    "The radio stayed in the old village.",
+    "Don Fausto had to walk to the river huts.",
+  ]
+  expect tab.count(css(".hint")) == 0
+}
+
+test "a piece can be picked from its custom, which then says how it might merge" {
+  tab = open_game()
+  tab.click("oven")
+  expect text(tab, ".about h2") == "The oven"
+  expect text(tab, ".hint")
+    == "◆ If this and Purple Waltz are both lost, the Bravos beside the long table would merge them."
+}
