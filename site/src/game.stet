@@ -2,18 +2,37 @@
 import storage
 import widgets/dialog
 import widgets/toasts
+import ./motion
 import ./rules/land { Plot }
 import ./rules/logbook { Logbook }
 import ./rules/pieces { Piece }
 import ./story/remarks
 
-live saved = storage.slot("logbook", Logbook {})
+live saved = storage.slot("logbook", Logbook {}, on.outside_change: finish_trip())
 
 pub live village = @saved.value.village()
 
 pub var picked: Piece? = none
 
-pub fn pick(piece: Piece) { @picked = piece }
+// A month is over and saved as soon as its cart is sent. This is only how far the picture has
+// caught up, from 0 to 1.
+pub var trip = 1.0
+
+action show_trip() {
+  restart if running
+
+  await motion.play(4.5s, share => @trip = share)
+}
+
+fn finish_trip() {
+  show_trip.stop()
+  @trip = 1.0
+}
+
+pub fn pick(piece: Piece) {
+  finish_trip()
+  @picked = piece
+}
 
 pub fn put_down() { @picked = none }
 
@@ -42,9 +61,11 @@ pub action send_cart() {
 
   @saved.change(it => it.send_cart())
   put_down()
+  show_trip()
 }
 
 pub fn take_back() {
   @saved.change(it => it.take_back())
   put_down()
+  finish_trip()
 }

@@ -184,7 +184,10 @@ pub fn house(trim: Literal, walls: Literal, roof: Literal) -> List<Shape> {
   ]
 }
 
-pub fn empty_house() -> List<Shape> { house("#a69c8e", "#c9bfae", "#8f8478") }
+// A family takes its roof and its door with it.
+pub fn ruin() -> List<Shape> {
+  [solid("#c4b79f", "M-24 -3V-25H-16V-20H-8V-3ZM2 -3V-17H9V-12H16V-21H22V-3Z")]
+}
 
 pub fn hut(family: Piece) -> List<Shape> {
   shack: List<Shape> = [

@@ -5,7 +5,6 @@ import ../rules/land { Point }
 import ../rules/pieces { Piece }
 import ../rules/village { Village }
 import ./brush { Pen, Spot, fill, glow, ink, oval, paper, placed, spot, stroke, write }
-import ./figures
 import ./settlement { feet }
 
 pub fn paint_plots(pen: Pen, village: Village, is_choosing: Bool) {
@@ -13,17 +12,6 @@ pub fn paint_plots(pen: Pen, village: Village, is_choosing: Bool) {
   for plot in land.plots() {
     at = feet(land.center(plot)).plus(0.0, -6.0)
     oval(pen, if village.holder(plot) is none { color } else { "#e2c892" }, at, 32.0, 19.0)
-  }
-}
-
-// Each load shows faintly on the plot that it's bound for.
-pub fn paint_promises(pen: Pen, village: Village) {
-  for piece in village.cargo() {
-    plot = village.fate(piece).plot() else continue
-    pen.global_alpha = 0.6
-    settlement.stand(pen, figures.standing(piece), feet(land.center(plot)))
-    pen.global_alpha = 1
-    settlement.paint_tag(pen, piece, land.center(plot))
   }
 }
 

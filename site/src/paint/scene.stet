@@ -4,40 +4,51 @@ import ../rules/lava { days_in_month }
 import ../rules/pieces { Piece }
 import ../rules/village { Village, cart_count }
 import ./brush { Pen }
+import ./journey
 import ./marks
 import ./settlement
 import ./terrain
 import ./threads
 import ./volcano
 
-pub data Scene { village: Village, picked: Piece? }
+// `trip` says how much of the month that has just ended has been shown, from 0 to 1.
+pub data Scene { village: Village, picked: Piece?, trip: F64 }
 
-fn Scene.day(self) -> F64 { F64(@village.month * days_in_month) }
+fn Scene.day(self) -> F64 {
+  (F64(@village.month - 1) + journey.flowing(@trip)) * F64(days_in_month)
+}
 
 pub fn Scene.paint_land(self, pen: Pen) {
+  is_choosing = @picked is some(piece) and @village.refusal(piece) is none
+
+  @paint_ground(pen)
+  marks.paint_plots(pen, @village, is_choosing)
+  circles = threads.circles(@village)
+    .filter(it => it.since != @village.month - 1 or journey.unloading(@trip) == 1.0)
+  threads.paint_circles(pen, circles)
+  if @picked is some(piece) { threads.paint_ties(pen, @village, piece) }
+  if @picked is some(piece) {
+    marks.paint_halo(pen, @village.position(piece) else piece.home)
+  }
+
+  settlement.paint_shells(pen, @village, @trip)
+  settlement.paint_pieces(pen, @village, @trip)
+  threads.paint_bunting(pen, circles)
+  settlement.paint_tags(pen, @village, @trip)
+
+  if @picked is some(piece) { marks.paint_alarm(pen, @village, piece) }
+  if @picked is some(piece) and is_choosing { threads.paint_hints(pen, @village, piece) }
+  if @trip == 1.0 { marks.paint_badges(pen, @village) }
+}
+
+fn Scene.paint_ground(self, pen: Pen) {
   terrain.paint(pen, @day() / F64(cart_count * days_in_month))
-  if not @village.is_over() {
+  if @trip == 1.0 and not @village.is_over() {
     volcano.paint_forecast(pen, @village.lava, @day() + F64(days_in_month))
   }
 
   volcano.paint_lava(pen, @village.lava, @day())
   volcano.paint_cone(pen, @day())
-  settlement.paint_shells(pen, @village)
-  marks.paint_plots(pen, @village, @picked is some(piece) and @village.refusal(piece) is none)
-  threads.paint_circles(pen, @village)
-  if @picked is some(piece) { threads.paint_ties(pen, @village, piece) }
-  if @picked is some(piece) and @village.position(piece) is some(point) {
-    marks.paint_halo(pen, point)
-  }
-
-  settlement.paint_pieces(pen, @village)
-  marks.paint_promises(pen, @village)
-  if @picked is some(piece) { marks.paint_alarm(pen, @village, piece) }
-  if @picked is some(piece) and @village.refusal(piece) is none {
-    threads.paint_hints(pen, @village, piece)
-  }
-
-  marks.paint_badges(pen, @village)
 }
 
 pub fn Scene.paint_air(self, pen: Pen, seconds: F64) {

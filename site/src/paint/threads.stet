@@ -9,25 +9,47 @@ import ../story/lore
 import ./brush { Pen, Spot, fill, ink, oval, paper, placed, spot, stroke }
 import ./settlement { feet }
 
-// A custom that's being practiced.
-pub data Circle { color: Literal, corners: List<Spot> }
+// A custom that's being practiced. If that's on the new site, `since` is the month in which the
+// last of it arrived.
+pub data Circle { color: Literal, corners: List<Spot>, since: Int? }
 
 pub fn circles(village: Village) -> List<Circle> {
   alive = customs.Custom.all.filter(custom => customs.standing(village, custom).is_alive())
+  blends = customs.blends(village)
   alive.map(custom => circle(village, lore.of(custom).color, custom.needs))
-    + customs.blends(village)
-      .map(blend => circle(village, lore.of_blend(blend).color, blend.needs()))
+    + blends.map(blend => circle(village, lore.of_blend(blend).color, blend.needs()))
 }
 
 fn circle(village: Village, color: Literal, pieces: [Piece]) -> Circle {
-  Circle {
-    color,
-    corners: pieces.filter_map(piece => village.position(piece)).map(point => spot(point)),
+  corners = pieces.filter_map(piece => village.position(piece)).map(point => spot(point))
+  arrivals =
+    pieces.filter_map(it => if village.fate(it) is :moved(_, month) { some(month) } else { none })
+  Circle { color, corners, since: arrivals.max() }
+}
+
+const flag_colors: List<Text> = ["#e8408a", "#ffc93a", "#2fb0d8", "#fffaf0", "#f0662a"]
+
+// The new village hangs paper flags between the parts of each custom that it has.
+pub fn paint_bunting(pen: Pen, all: [Circle]) {
+  for each in all.filter(it => it.since is not none) {
+    for i, from in each.corners {
+      for to in each.corners[..i] { paint_flags(pen, from.plus(0.0, -28.0), to.plus(0.0, -28.0)) }
+    }
   }
 }
 
-pub fn paint_circles(pen: Pen, village: Village) {
-  for each in circles(village) {
+fn paint_flags(pen: Pen, from: Spot, to: Spot) {
+  sag = from.toward(to, 0.5).plus(0.0, 16.0)
+  stroke(pen, ink, 0.7, "M{from.x} {from.y}Q{sag.x} {sag.y} {to.x} {to.y}")
+  for i, color in flag_colors {
+    share = F64(i + 2) / 8.0
+    at = from.toward(sag, share).toward(sag.toward(to, share), share)
+    fill(pen, color, "M{at.x - 4.0} {at.y}h8l-4 9Z")
+  }
+}
+
+pub fn paint_circles(pen: Pen, all: [Circle]) {
+  for each in all {
     outline = "M{each.corners.map(at => "{at.x} {at.y}").join("L")}Z"
     pen.global_alpha = 0.3
     fill(pen, each.color, outline)

@@ -37,14 +37,14 @@ pub Piece is Json
 // A family agrees to go once the lava is within `alarm_paces` of its door, and sooner if those that
 // it `heeds` have gone. If it has to leave on foot, it ends up in its `hut` on the river road.
 pub table Family | piece: Piece | alarm_paces: Int | heeds: List<Family>  | hut: Point {
-  rangels        | :rangels     | 150              | [:ortegas]           | Point(750, 722)
-  ortegas        | :ortegas     | 30               | [:rangels, :anselmo] | Point(808, 730)
-  anselmo        | :anselmo     | 10               | [:ortegas, :bravos]  | Point(866, 722)
-  bravos         | :bravos      | 350              | [:galvans]           | Point(924, 730)
-  galvans        | :galvans     | 110              | [:bravos, :tapias]   | Point(982, 722)
-  tapias         | :tapias      | 50               | [:galvans, :chela]   | Point(1040, 730)
-  chela          | :chela       | 60               | [:ortegas, :tapias]  | Point(1098, 722)
-  fausto         | :fausto      | 0                | [:chela]             | Point(1156, 730)
+  rangels        | :rangels     | 150              | [:ortegas]           | Point(750, 716)
+  ortegas        | :ortegas     | 30               | [:rangels, :anselmo] | Point(808, 725)
+  anselmo        | :anselmo     | 10               | [:ortegas, :bravos]  | Point(866, 716)
+  bravos         | :bravos      | 350              | [:galvans]           | Point(924, 725)
+  galvans        | :galvans     | 110              | [:bravos, :tapias]   | Point(982, 716)
+  tapias         | :tapias      | 50               | [:galvans, :chela]   | Point(1040, 725)
+  chela          | :chela       | 60               | [:ortegas, :tapias]  | Point(1098, 716)
+  fausto         | :fausto      | 0                | [:chela]             | Point(1156, 725)
 }
 
 pub fn Piece.is_family(self) -> Bool { @owner is some(family) and family.piece == self }

@@ -85,6 +85,10 @@ pub fn Village.cargo(self) -> List<Piece> { Piece.all.filter(piece => @fate(piec
 
 pub fn Village.cargo_weight(self) -> Int { @cargo().sum(piece => piece.weight) }
 
+pub fn Village.moved_in(self, month: Int) -> List<Piece> {
+  Piece.all.filter(piece => @fate(piece) is :moved(_, when) and when == month)
+}
+
 pub fn Village.has_gone(self, family: Family) -> Bool { @fate(family.piece).is_settled() }
 
 // How near the lava has to come before a family agrees to go.

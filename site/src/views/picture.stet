@@ -1,5 +1,6 @@
 // The two canvases, and the loop that keeps them painted.
 import browser
+import ../motion
 import ../paint/brush { Pen }
 import ../paint/scene { Scene }
 import ../rules/land
@@ -8,33 +9,27 @@ import ../rules/land
 const fewest_pixels = 1500
 const most_pixels = 2600
 
-pub fn prefers_stillness() -> Bool { Window.matches_media("(prefers-reduced-motion: reduce)") }
+type Layer = land | air
 
 pub view Picture(scene: Scene, label: Str) {
   live current = scene
 
-  fn keep_land_painted(canvas: HTMLCanvasElement) {
+  fn keep_painted(canvas: HTMLCanvasElement, layer: Layer) {
     pen = canvas.get_context("2d") else return
-    var painted: Scene? = none
+    var painted: (Scene, F64)? = none, seconds = 0.0
     loop {
-      if painted != @current or canvas.width != pixels_across(canvas) {
+      if painted != (@current, seconds) or canvas.width != pixels_across(canvas) {
         wipe(canvas, pen)
-        @current.paint_land(pen)
-        painted = @current
+        match layer {
+          :land => @current.paint_land(pen)
+          :air => @current.paint_air(pen, seconds)
+        }
+
+        painted = (@current, seconds)
       }
 
-      _ = await Window.next_frame()
-    }
-  }
-
-  fn keep_air_painted(canvas: HTMLCanvasElement) {
-    pen = canvas.get_context("2d") else return
-    var seconds = 0.0
-    loop {
-      wipe(canvas, pen)
-      @current.paint_air(pen, seconds)
       now = await Window.next_frame()
-      if not prefers_stillness() { seconds = now / 1000.0 }
+      if layer == :air and not motion.prefers_stillness() { seconds = now / 1000.0 }
     }
   }
 
@@ -42,9 +37,9 @@ pub view Picture(scene: Scene, label: Str) {
     id="land"
     role="img"
     aria-label={label}
-    on.mount={await keep_land_painted(element)}
+    on.mount={await keep_painted(element, :land)}
   ></canvas>
-  <canvas id="air" aria-hidden="true" on.mount={await keep_air_painted(element)}></canvas>
+  <canvas id="air" aria-hidden="true" on.mount={await keep_painted(element, :air)}></canvas>
 }
 
 fn pixels_across(canvas: HTMLCanvasElement) -> Int {

@@ -10,7 +10,7 @@ import ../story/lore
 import ../story/names
 import ./picture { Picture }
 
-live scene = Scene { village: game.village, picked: game.picked }
+live scene = Scene { village: game.village, picked: game.picked, trip: game.trip }
 
 pub view Valley() {
   <Zoomable label="The valley" most={4.0} class="frame">

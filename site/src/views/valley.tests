@@ -1,0 +1,71 @@
+import test_tabs { BrowserTab, css, wait }
+import ../player { color, load, open_game }
+import ../rules/games { play }
+
+with test_tabs
+
+// These look at a point on the drawing of a piece that stands at x, y.
+fn has_bell(tab: BrowserTab, x: Int, y: Int) -> Bool { rgb(tab, x - 2, y - 14) == 0xd9a334 }
+
+fn has_hut(tab: BrowserTab, x: Int, y: Int) -> Bool { rgb(tab, x - 9, y - 14) == 0xc9ad68 }
+
+// Both the crust and its glowing cracks have less blue than any ground has.
+fn has_lava(tab: BrowserTab, x: Int, y: Int) -> Bool { color(tab, x, y).b < 75 }
+
+fn rgb(tab: BrowserTab, x: Int, y: Int) -> Int {
+  found = color(tab, x, y)
+  found.r * 65536 + found.g * 256 + found.b
+}
+
+test "the bell is drawn where its fate has put it, and nowhere else" {
+  tab = open_game(book: play([], months: 3))
+  expect has_bell(tab, 270, 492) and not has_bell(tab, 799, 265)
+  load(tab, "The bell", "1 High Street")
+  tab.click("Send the cart")
+  expect has_bell(tab, 799, 265) and not has_bell(tab, 270, 492)
+
+  tab.click("Take back a month")
+  tab.click("Unload the bell")
+  tab.click("Send the cart")
+  tab.click("Send it empty")
+  expect not has_bell(tab, 799, 265) and not has_bell(tab, 270, 492)
+}
+
+test "the map warns of the lava, which then comes, and the family walks to its hut" {
+  tab = open_game(book: play([], months: 2))
+  (red, amber) = (0xd0281a, 0xffc24a)
+  expect rgb(tab, 226 + 36, 420 - 20) == red and rgb(tab, 270 + 36, 492 - 20) == amber
+  expect not has_lava(tab, 180, 420) and not has_hut(tab, 750, 716)
+  load(tab, "The bell", "1 High Street")
+  tab.click("Send the cart")
+  expect has_lava(tab, 180, 420) and has_hut(tab, 750, 716)
+}
+
+test "the cart takes a while to cross" {
+  tab = open_game(is_still: false)
+  load(tab, "The bell", "1 High Street")
+  tab.click("Send the cart")
+  expect not has_bell(tab, 799, 265)
+  wait(5s)
+  expect has_bell(tab, 799, 265)
+}
+
+test "a crossing ends at once if the player picks something, or takes the month back" {
+  tab = open_game(is_still: false)
+  load(tab, "The bell", "1 High Street")
+  tab.click("Send the cart")
+  tab.click("Take back a month")
+  tab.click("Unload the bell")
+  expect has_bell(tab, 270, 492) and rgb(tab, 226 + 36, 420 - 20) == 0xffc24a
+  load(tab, "The bell", "1 High Street")
+  tab.click("Send the cart")
+  tab.click("The big drum")
+  expect has_bell(tab, 799, 265)
+}
+
+test "the page fits a phone" {
+  tab = open_game()
+  tab.resize(360, 740)
+  tab.click("The Tapia sisters")
+  expect not tab.overflows_horizontally(css("html"))
+}
