@@ -28,8 +28,12 @@ svg.portrait { flex: none; width: var(--portrait, 3.2rem); height: auto; }
   }
 
   .margin { contain: size; min-height: calc(100dvh - 4.4rem); }
-  .notebook { flex: 1; min-height: 0; overflow-y: auto; }
+  .notebook { flex: 1; min-height: 9rem; }
 }
 
 /* The zoom buttons go in the sky, where they hide nothing. */
 .frame .zoomable-buttons { inset: 0.5rem 0.5rem auto auto; }
+
+.notebook .ledger :is(th, td) { padding: 0.35rem 0.4rem; background: var(--paper); font-size: 0.9rem; line-height: 1.2; }
+.notebook .ledger td { white-space: normal; }
+.notebook .ledger th:last-child { text-align: start; }

@@ -3,8 +3,8 @@ import widgets/toasts
 import ./game
 import ./views/card { Card }
 import ./views/cart { Cart }
-import ./views/custom_list { CustomList }
 import ./views/masthead { Masthead }
+import ./views/notebook { Notebook }
 import ./views/valley { Valley }
 
 view Page() {
@@ -14,7 +14,7 @@ view Page() {
       <Valley/>
       if not game.village.is_over() { <Cart/> }
     </div>
-    <aside class="margin"><Card/><section class="sheet notebook"><CustomList/></section></aside>
+    <aside class="margin"><Card/><Notebook/></aside>
     <dialog.ConfirmDialog/>
     <toasts.ToastList/>
   </main>

@@ -6,11 +6,13 @@ import ./motion
 import ./rules/land { Plot }
 import ./rules/logbook { Logbook }
 import ./rules/pieces { Piece }
+import ./story/chronicle
 import ./story/remarks
 
 live saved = storage.slot("logbook", Logbook {}, on.outside_change: finish_trip())
 
 pub live village = @saved.value.village()
+pub live entries = chronicle.entries(@saved.value.history())
 
 pub var picked: Piece? = none
 

@@ -40,18 +40,26 @@ view Details(piece: Piece) {
 }
 
 view Guide() {
-  if game.village.month == 0 {
+  if game.entries.last() is some(entry) {
+    <h2>{entry.month}</h2>
+    <p><em>{entry.mood}</em></p>
+    <p class="events">{entry.events}</p>
+  } else {
     <p>
       "A smoking hill has come up in the Rangels' corn, and you own the only cart in San Isidro. "
       "There's time for ten loads, and ten won't be enough."
     </p>
+    <p class="advice">
+      "Choose a family or a thing on the map, then a plot across the river. Fill the cart, and send it."
+    </p>
+    <p>
+      "Each colored triangle is a custom. It lives only while all three of its parts are next to each other."
+    </p>
   }
-  <p class="advice">
-    "Choose a family or a thing, then a plot across the river. Fill the cart, and send it."
-  </p>
-  <p>"A custom lives only while its three parts are side by side, in a triangle."</p>
-  <p class="legend muted">
-    <span><b class="countdown">"2"</b>" carts until the lava"</span>
-    <span><Icon name={icons.lock}/>" hasn't agreed to go"</span>
-  </p>
+  if not game.village.is_over() {
+    <p class="legend muted">
+      <span><b class="countdown">"2"</b>" carts until the lava"</span>
+      <span><Icon name={icons.lock}/>" hasn't agreed to go"</span>
+    </p>
+  }
 }
