@@ -27,9 +27,7 @@ pub fn Scene.paint_land(self, pen: Pen) {
     .filter(it => it.since != @village.month - 1 or journey.unloading(@trip) == 1.0)
   threads.paint_circles(pen, circles)
   if @picked is some(piece) { threads.paint_ties(pen, @village, piece) }
-  if @picked is some(piece) {
-    marks.paint_halo(pen, @village.position(piece) else piece.home)
-  }
+  if @picked is some(piece) { marks.paint_halo(pen, @village.site(piece)) }
 
   settlement.paint_shells(pen, @village, @trip)
   settlement.paint_pieces(pen, @village, @trip)

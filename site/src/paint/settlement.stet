@@ -44,7 +44,7 @@ fn stand_until_buried(pen: Pen, village: Village, shapes: [Shape], point: Point,
 }
 
 pub fn paint_pieces(pen: Pen, village: Village, trip: F64) {
-  for piece in Piece.all.sorted_by(piece => village.position(piece)?.y else 0) {
+  for piece in Piece.all.sorted_by(piece => village.site(piece).y) {
     paint_piece(pen, village, piece, trip)
   }
 
@@ -57,7 +57,7 @@ pub fn paint_pieces(pen: Pen, village: Village, trip: F64) {
 
 fn paint_piece(pen: Pen, village: Village, piece: Piece, trip: F64) {
   shapes = figures.standing(piece)
-  at = feet(village.position(piece) else piece.home)
+  at = feet(village.site(piece))
   match village.fate(piece) {
     :buried(_) => stand_until_buried(pen, village, shapes, piece.home, trip)
     :on_cart(plot) => {

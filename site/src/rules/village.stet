@@ -77,6 +77,9 @@ pub fn Village.position(self, piece: Piece) -> Point? {
   }
 }
 
+// Where a piece stands, or lies buried.
+pub fn Village.site(self, piece: Piece) -> Point { @position(piece) else piece.home }
+
 pub fn Village.holder(self, plot: Plot) -> Piece? {
   Piece.all.first_where(piece => @fate(piece).plot() == plot)
 }

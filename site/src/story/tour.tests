@@ -1,0 +1,59 @@
+import ../rules/games { mixed_game, play }
+import ../rules/lava { Course }
+import ../rules/logbook { Load, Logbook }
+
+fn speech(village: Village, title: Str) -> List<Text> {
+  stops(village).first_where(it => it.title == title)?.speech else []
+}
+
+test "the tour explains the village by the carter's own choices" {
+  village = mixed_game().village()
+  expect speech(village, "The first load")[0]
+    .contains("March of 1943, and it was the Rangels, the grindstone and the beehives.")
+  expect speech(village, "Bread Bell")[0]
+    == "The carter brought the bell in May, then the Ortegas and Father Anselmo in June, and set them side by side."
+  expect speech(village, "Honeyed Seed")[0]
+    .starts_with("We couldn't keep Seed Blessing and Telling the Bees.")
+  expect speech(village, "Souls' Supper")[0].ends_with("But the oven went under the lava.")
+  expect speech(village, "The river huts")[0].starts_with("Don Fausto never rode")
+  expect speech(village, "Left standing")[0]
+    .contains("reached the radio, the loom and the dye vat,")
+  expect speech(village, "Under the lava")[0]
+    .ends_with("have the corn crib, the stone cross, the oven, the long table and the bench.")
+  expect tally(village)
+    == "That's 9 things moved, 3 left standing and 5 buried, with 5 customs kept, 2 merged and 5 lapsed."
+}
+
+test "the tour tells who lives together again, who doesn't, and who has just met" {
+  [together, apart] =
+    speech(mixed_game().village(), "Who lives next door") else panic("not two parts")
+  expect together.contains(
+    ": the Rangels beside the Ortegas, the Ortegas beside Father Anselmo, Father Anselmo beside the Bravos, "
+      + "the Galváns beside the Tapia sisters, the Galváns beside Doña Chela and the Tapia sisters beside Doña Chela."
+  )
+  expect apart.starts_with("The Bravos and the Galváns used to")
+
+  [met] = speech(play([[(:rangels, 0), (:bravos, 1)]], months: 10).village(), "Who lives next door")
+    else panic("not one part")
+  expect met.starts_with("The Rangels and the Bravos were never neighbors")
+}
+
+test "a carter who carried nothing still gets a tour" {
+  village = play([], months: 10).village()
+  expect stops(village)[1].title == "The empty plots"
+  expect speech(village, "Who lives next door").is_empty()
+}
+
+test "the guide goes to the nearest sight next" {
+  sights = [300, 100, 210].map(x => Stop { ..welcome(), at: Point(x, 0) })
+  expect walking_order(sights, Point(190, 0)).map(it => it.at.x) == [210, 300, 100]
+}
+
+test "any tour tells of each custom exactly once" (trips: [List<Load>; 10], course: Course) {
+  titles = stops(Logbook { course, trips: trips.map(trip => trip) }.village()).map(it => it.title)
+  for custom in Custom.all {
+    expect titles.count(
+      it => it == lore.of(custom).title or it == lore.of_blend(custom.blend).title
+    ) == 1
+  }
+}
