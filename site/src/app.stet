@@ -3,18 +3,22 @@ import widgets/toasts
 import ./game
 import ./views/card { Card }
 import ./views/cart { Cart }
+import ./views/guided_tour { Ending, Speech, Steps }
 import ./views/masthead { Masthead }
 import ./views/notebook { Notebook }
 import ./views/valley { Valley }
+import ./walk
 
 view Page() {
   <main class="page light" on.keydown.escape={game.put_down()}>
     <Masthead/>
     <div class="stage">
       <Valley/>
-      if not game.village.is_over() { <Cart/> }
+      if not game.village.is_over() { <Cart/> } else if walk.is_on { <Steps/> } else { <Ending/> }
     </div>
-    <aside class="margin"><Card/><Notebook/></aside>
+    <aside class="margin">
+      if walk.stop is some(stop) { <Speech stop={stop}/> } else { <Card/><Notebook/> }
+    </aside>
     <dialog.ConfirmDialog/>
     <toasts.ToastList/>
   </main>

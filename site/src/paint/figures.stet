@@ -152,12 +152,17 @@ fn man(clothes: Literal, x: F64, scale: F64) -> List<Shape> {
 }
 
 // This does for a cassock too.
-fn woman(clothes: Literal, x: F64) -> List<Shape> {
+pub fn woman(clothes: Literal, x: F64) -> List<Shape> {
   [
     solid(clothes, "M-6 2L-3 -14H3L6 2Z"),
     line("#2c2020", 8.5, "M0 -18h.1"),
     line("#b97c50", 6.0, "M0 -16.5h.1"),
   ].map(shape => Shape { ..shape, x })
+}
+
+pub fn guide() -> List<Shape> {
+  woman("#e8408a", 0.0)
+    + [line(dark_wood, 1.0, "M5 -9L4 -28"), solid("#ffc93a", "M-8 -26Q3 -41 15 -27Z")]
 }
 
 fn tree(leaves: Literal) -> List<Shape> {

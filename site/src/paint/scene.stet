@@ -30,8 +30,8 @@ pub fn Scene.paint_land(self, pen: Pen) {
   if @picked is some(piece) { marks.paint_halo(pen, @village.site(piece)) }
 
   settlement.paint_shells(pen, @village, @trip)
-  settlement.paint_pieces(pen, @village, @trip)
   threads.paint_bunting(pen, circles)
+  settlement.paint_pieces(pen, @village, @trip)
   settlement.paint_tags(pen, @village, @trip)
 
   if @picked is some(piece) { marks.paint_alarm(pen, @village, piece) }

@@ -95,7 +95,7 @@ pub fn paint_tags(pen: Pen, village: Village, trip: F64) {
   }
 }
 
-pub fn paint_tag(pen: Pen, piece: Piece, point: Point) {
-  style = if piece.is_family() { "bold 15px" } else { "italic 15px" }
+pub fn paint_tag(pen: Pen, piece: Piece, point: Point, size: F64 = 15.0) {
+  style = if piece.is_family() { "bold {size}px" } else { "italic {size}px" }
   write(pen, names.tag(piece), feet(point).plus(0.0, 14.0), style, ink)
 }

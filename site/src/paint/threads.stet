@@ -29,16 +29,18 @@ fn circle(village: Village, color: Literal, pieces: [Piece]) -> Circle {
 
 const flag_colors: List<Text> = ["#e8408a", "#ffc93a", "#2fb0d8", "#fffaf0", "#f0662a"]
 
-// The new village hangs paper flags between the parts of each custom that it has.
+// The new village hangs paper flags for each custom that it has. They go along the most level side,
+// where they hide least.
 pub fn paint_bunting(pen: Pen, all: [Circle]) {
   for each in all.filter(it => it.since is not none) {
-    for i, from in each.corners {
-      for to in each.corners[..i] { paint_flags(pen, from.plus(0.0, -28.0), to.plus(0.0, -28.0)) }
-    }
+    corners = each.corners.sorted_by(it => it.y)
+    first = if corners.size == 3 and corners[1].y == corners[2].y { 1 } else { 0 }
+    paint_flags(pen, corners[first].plus(0.0, -41.0), corners[first + 1].plus(0.0, -41.0))
   }
 }
 
 fn paint_flags(pen: Pen, from: Spot, to: Spot) {
+  stroke(pen, "#7a5634", 1.5, "M{from.x} {from.y}v44M{to.x} {to.y}v44")
   sag = from.toward(to, 0.5).plus(0.0, 16.0)
   stroke(pen, ink, 0.7, "M{from.x} {from.y}Q{sag.x} {sag.y} {to.x} {to.y}")
   for i, color in flag_colors {

@@ -9,6 +9,10 @@ const days_to_swell = 14
 const days_to_cool = 110.0
 
 // The cone's shape is drawn 100 high, and then scaled.
+const cone = "M-104 6Q-58 -38 -24 -100H24Q58 -38 104 6Q0 40 -104 6Z"
+const cone_shadow = "M-104 6Q-58 -38 -24 -100H-4Q-8 -40 -26 22Q-70 18 -104 6Z"
+const gullies = "M18 -88Q36 -40 66 4M10 -60Q18 -20 30 14M44 -52Q62 -20 84 2"
+
 fn cone_scale(day: F64) -> F64 {
   mix(0.78, 1.45, share_of(day, 0.0, F64(cart_count * days_in_month)))
 }
@@ -19,9 +23,9 @@ fn crater(day: F64) -> Spot { cone_foot().plus(0.0, -100.0 * cone_scale(day)) }
 
 pub fn paint_cone(pen: Pen, day: F64) {
   placed(pen, cone_foot(), cone_scale(day), () => {
-    fill(pen, "#5a4744", "M-104 6Q-58 -38 -24 -100H24Q58 -38 104 6Q0 40 -104 6Z")
-    fill(pen, "#433637", "M-104 6Q-58 -38 -24 -100H-4Q-8 -40 -26 22Q-70 18 -104 6Z")
-    stroke(pen, "#715a52", 2.0, "M18 -88Q36 -40 66 4M10 -60Q18 -20 30 14M44 -52Q62 -20 84 2")
+    fill(pen, "#5a4744", cone)
+    fill(pen, "#433637", cone_shadow)
+    stroke(pen, "#715a52", 2.0, gullies)
     oval(pen, "#2e2426", Spot(0.0, -100.0), 25.0, 7.0)
     oval(pen, "#ff9a2e", Spot(0.0, -100.0), 19.0, 4.5)
     stroke(pen, "#e8501e", 5.0, "M3 -96Q-4 -70 6 -46T0 20")
@@ -130,4 +134,24 @@ pub fn paint_eruption(pen: Pen, day: F64, seconds: F64) {
     at = mouth.plus((scatter(spark, 6) - 0.5) * 130.0 * age * power, -rise * power)
     oval(pen, "rgb(255 {mix(220.0, 70.0, age)} 50 / {1.0 - age * age})", at, 1.9, 1.9)
   }
+}
+
+pub fn paint_extinct(pen: Pen, lava: Lava) {
+  fifty_years = 50.0 * 365.0
+  all = blobs(lava, fifty_years)
+  for blob in all { fill_blob(pen, "#453e3e", blob, 0.0) }
+  for blob in all { fill_blob(pen, "#5f5856", blob, 4.0) }
+  for blob in all { paint_crust(pen, blob) }
+  for blob in all {
+    shrub = blob.at.plus(scatter(1, blob.seed) * 60.0 - 30.0, scatter(2, blob.seed) * 50.0 - 25.0)
+    oval(pen, "#5c8248", shrub, 8.0, 5.0)
+    oval(pen, "#83a85a", shrub.plus(2.0, -2.0), 5.0, 3.5)
+  }
+
+  placed(pen, cone_foot(), cone_scale(fifty_years), () => {
+    fill(pen, "#7b9160", cone)
+    fill(pen, "#627a55", cone_shadow)
+    stroke(pen, "#94a672", 2.0, gullies)
+    oval(pen, "#575a4c", Spot(0.0, -100.0), 24.0, 6.0)
+  })
 }

@@ -2,6 +2,7 @@ import icons { Icon }
 import ../game
 import ../rules/village { cart_count }
 import ../story/names
+import ../walk
 
 pub view Masthead() {
   live month = game.village.month
@@ -10,7 +11,9 @@ pub view Masthead() {
     <h1>"The Hill in Our Corn"</h1>
     <div class="calendar">
       <p class="date">
-        if game.village.is_over() {
+        if walk.is_on {
+          "New San Isidro, 1993"
+        } else if game.village.is_over() {
           "New Year, 1944"
         } else {
           "{names.month_name(@month)} 1943 · cart {@month + 1} of {cart_count}"
@@ -23,9 +26,15 @@ pub view Masthead() {
       </div>
     </div>
     <div class="row">
-      <button class="ghost small" disabled={@month == 0} on.click={game.take_back()}>
-        <Icon name={icons.undo_2}/>"Take back a month"
-      </button>
+      if walk.is_on {
+        <button class="ghost small" on.click={walk.leave()}>
+          <Icon name={icons.undo_2}/>"Leave the tour"
+        </button>
+      } else {
+        <button class="ghost small" disabled={@month == 0} on.click={game.take_back()}>
+          <Icon name={icons.undo_2}/>"Take back a month"
+        </button>
+      }
     </div>
   </header>
 }

@@ -2,6 +2,7 @@
 import browser
 import ../motion
 import ../paint/brush { Pen }
+import ../paint/postcard { Postcard }
 import ../paint/scene { Scene }
 import ../rules/land
 
@@ -9,22 +10,19 @@ import ../rules/land
 const fewest_pixels = 1500
 const most_pixels = 2600
 
+pub type Subject = the_move(Scene) | the_tour(Postcard)
 type Layer = land | air
 
-pub view Picture(scene: Scene, label: Str) {
-  live current = scene
+pub view Picture(subject: Subject, label: Str) {
+  live current = subject
 
   fn keep_painted(canvas: HTMLCanvasElement, layer: Layer) {
     pen = canvas.get_context("2d") else return
-    var painted: (Scene, F64)? = none, seconds = 0.0
+    var painted: (Subject, F64)? = none, seconds = 0.0
     loop {
       if painted != (@current, seconds) or canvas.width != pixels_across(canvas) {
         wipe(canvas, pen)
-        match layer {
-          :land => @current.paint_land(pen)
-          :air => @current.paint_air(pen, seconds)
-        }
-
+        paint(pen, @current, layer, seconds)
         painted = (@current, seconds)
       }
 
@@ -40,6 +38,15 @@ pub view Picture(scene: Scene, label: Str) {
     on.mount={await keep_painted(element, :land)}
   ></canvas>
   <canvas id="air" aria-hidden="true" on.mount={await keep_painted(element, :air)}></canvas>
+}
+
+fn paint(pen: Pen, subject: Subject, layer: Layer, seconds: F64) {
+  match (subject, layer) {
+    (:the_move(scene), :land) => scene.paint_land(pen)
+    (:the_move(scene), :air) => scene.paint_air(pen, seconds)
+    (:the_tour(postcard), :land) => postcard.paint_land(pen)
+    (:the_tour(postcard), :air) => postcard.paint_air(pen, seconds)
+  }
 }
 
 fn pixels_across(canvas: HTMLCanvasElement) -> Int {

@@ -8,15 +8,20 @@ import ../rules/pieces { Piece }
 import ../rules/prospects
 import ../story/lore
 import ../story/names
+import ../walk
 import ./picture { Picture }
 
 live scene = Scene { village: game.village, picked: game.picked, trip: game.trip }
 
 pub view Valley() {
-  <Zoomable label="The valley" most={4.0} class="frame">
+  <Zoomable label="The valley" most={4.0} class="frame" key={walk.is_on}>
     <div class="valley">
-      <Picture scene={@scene} label="A map of the valley"/>
-      <Targets/>
+      if walk.postcard is some(postcard) {
+        <Picture subject={:the_tour(postcard)} label="The valley, fifty years later"/>
+      } else {
+        <Picture subject={:the_move(@scene)} label="A map of the valley"/>
+        <Targets/>
+      }
     </div>
   </Zoomable>
 }
@@ -34,6 +39,7 @@ view Targets() {
     }
   }
   for plot in land.plots() {
+    if game.village.is_over() and game.village.holder(plot) is none { continue }
     <Target
       at={land.center(plot)}
       aria-label={plot_label(plot)}

@@ -1,0 +1,54 @@
+import test_tabs { css, open_tab, wait }
+import ../player { color, load, open_game, text }
+import ../rules/games { mixed_game, play }
+
+with test_tabs
+
+test "the last cart ends the move, and the tour begins" {
+  tab = open_game(book: play([], months: 9))
+  load(tab, "The big drum", "1 High Street")
+  expect text(tab, ".cost").starts_with("This is the last cart.")
+  expect not tab.is_visible("Fifty years later")
+  tab.click("Send the cart")
+  expect not tab.is_visible("Send the cart")
+  expect text(tab, ".tally")
+    == "That's 1 thing moved, 4 left standing and 12 buried, with 0 customs kept, 0 merged and 12 lapsed."
+  tab.press("enter")
+  expect text(tab, ".date, .speech h2") == "New San Isidro, 1993 | At the bridge"
+}
+
+// There are 11 stops for customs, since two merged, and 7 others.
+test "the whole tour can be walked with one key" {
+  tab = open_game(book: mixed_game())
+  tab.click("Fifty years later")
+  expect tab.is_disabled("Back")
+  for i, title in tab.texts(css(".itinerary button")) {
+    expect text(tab, ".progress, .speech h2") == "Stop {i + 1} of 18 | {title}"
+    tab.press("enter")
+  }
+
+  expect text(tab, ".date") == "New Year, 1944"
+}
+
+test "the picture arrives at the stop, even after a change of mind on the way" {
+  tab = open_game(book: play([[(:bell, 17)]], months: 10), is_still: false)
+  tab.click("Fifty years later")
+  tab.click("Under the lava")
+  wait(500ms)
+  tab.click("The first load")
+  wait(2s)
+  bronze = color(tab, 594, 341)
+  expect (bronze.r, bronze.g, bronze.b) == (0xd9, 0xa3, 0x34)
+  tab.click("Back")
+  expect text(tab, ".speech h2") == "At the bridge"
+}
+
+test "the tour stops if another tab takes its ending back, and doesn't return by itself" {
+  tab = open_game(book: mixed_game())
+  tab.click("Fifty years later")
+  open_tab("/").click("Take back a month")
+  expect text(tab, ".date") == "December 1943 · cart 10 of 10"
+  tab.click("Send the cart")
+  tab.click("Send it empty")
+  expect text(tab, ".date") == "New Year, 1944"
+}
