@@ -4,6 +4,7 @@ import widgets/dialog
 import widgets/toasts
 import ./motion
 import ./rules/land { Plot }
+import ./rules/lava { Course }
 import ./rules/logbook { Logbook }
 import ./rules/pieces { Piece }
 import ./story/chronicle
@@ -11,6 +12,7 @@ import ./story/remarks
 
 live saved = storage.slot("logbook", Logbook {}, on.outside_change: finish_trip())
 
+pub live course = @saved.value.course
 pub live village = @saved.value.village()
 pub live entries = chronicle.entries(@saved.value.history())
 
@@ -68,6 +70,12 @@ pub action send_cart() {
 
 pub fn take_back() {
   @saved.change(it => it.take_back())
+  put_down()
+  finish_trip()
+}
+
+pub fn begin_again(chosen: Course) {
+  @saved.set(Logbook { course: chosen })
   put_down()
   finish_trip()
 }

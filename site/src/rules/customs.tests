@@ -1,4 +1,5 @@
-import ./games { mixed_game, play }
+import ./games { best_game, mixed_game, play }
+import ./lava { Course }
 
 test "every custom is alive in the old village at the start" (custom: Custom) {
   expect standing(play([]).village(), custom) == :in_old_village
@@ -48,4 +49,14 @@ test "a whole game ends as it was worked out by hand" {
   expect standing(village, :anvil_salute) == :lapsed(:too_far(:bravos, :galvans))
   expect standing(village, :radio_night) == :lapsed(:left_behind(:radio))
   expect standing(village, :pear_quarrel) == :lapsed(:walked(:fausto))
+}
+
+// The page promises both of these.
+test "the carts can't carry everything" {
+  expect Piece.all.sum(piece => piece.weight) > village.cart_count * village.cart_capacity
+}
+
+test "whichever way the lava runs, there's a game in which nothing lapses" {
+  ending = best_game(each(Course.plaza, Course.orchards, Course.bakery)).village()
+  expect kept(ending).size == 8 and blends(ending).size == 2 and lapsed(ending).is_empty()
 }

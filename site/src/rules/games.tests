@@ -7,12 +7,13 @@
 //     21  22  23  24  25        Ox Lane
 //   26  27  28  29  30  31      Low Street
 import ./land { Plot }
+import ./lava { Course }
 import ./logbook { Load, Logbook }
 import ./pieces { Piece }
 
 // Sends each trip, and then empty carts until `months` have gone by. No load may be refused.
-pub fn play(trips: List<List<(Piece, Plot)>>, months: Int = 0) -> Logbook {
-  var book = Logbook {}
+pub fn play(trips: List<List<(Piece, Plot)>>, months: Int = 0, course: Course = :plaza) -> Logbook {
+  var book = Logbook { course }
   for trip in trips {
     for (piece, plot) in trip {
       book.load(piece, plot)
@@ -41,4 +42,48 @@ pub fn mixed_game() -> Logbook {
     ],
     months: 10,
   )
+}
+
+// In these, no custom lapses.
+pub fn best_game(course: Course) -> Logbook {
+  trips: List<List<(Piece, Plot)>> = match course {
+    :plaza => [
+      [(:bell, 2)],
+      [(:rangels, 4), (:pear_tree, 23)],
+      [(:grindstone, 21), (:oven, 9)],
+      [(:hives, 10), (:ortegas, 8), (:drum, 0)],
+      [(:anselmo, 7), (:chela, 17)],
+      [(:fausto, 18), (:long_table, 3)],
+      [(:saint, 1), (:jacaranda, 5)],
+      [(:bravos, 6), (:galvans, 11)],
+      [(:anvil, 12), (:tapias, 16)],
+      [(:door, 22), (:radio, 15)],
+    ]
+    :orchards => [
+      [(:bell, 2)],
+      [(:hives, 10), (:jacaranda, 5)],
+      [(:pear_tree, 23), (:rangels, 4)],
+      [(:bravos, 6), (:long_table, 3)],
+      [(:chela, 17), (:ortegas, 8)],
+      [(:fausto, 18), (:tapias, 16)],
+      [(:door, 22), (:oven, 9)],
+      [(:saint, 1), (:grindstone, 21), (:anselmo, 7)],
+      [(:anvil, 12), (:galvans, 11)],
+      [(:radio, 15), (:drum, 0)],
+    ]
+    :bakery => [
+      [(:bell, 2)],
+      [(:grindstone, 21), (:jacaranda, 5)],
+      [(:rangels, 4), (:long_table, 3)],
+      [(:oven, 9), (:drum, 0)],
+      [(:ortegas, 8), (:bravos, 6)],
+      [(:anselmo, 7), (:anvil, 12)],
+      [(:galvans, 11), (:chela, 17)],
+      [(:saint, 1), (:hives, 10), (:tapias, 16)],
+      [(:pear_tree, 23), (:fausto, 18)],
+      [(:radio, 15), (:door, 22)],
+    ]
+  }
+
+  play(trips, course: course)
 }

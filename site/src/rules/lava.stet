@@ -27,7 +27,7 @@ pub fn Lava.paces_from(self, point: Point, months: Int) -> Int? {
 }
 
 // The way that the lava takes through the village.
-pub type Course = plaza
+pub type Course = plaza | orchards | bakery
 pub Course is Json
 
 pub fn Course.lava(self) -> Lava {
@@ -36,59 +36,57 @@ pub fn Course.lava(self) -> Lava {
   Lava { lobes }
 }
 
-// Each tongue of lava is given by the lobes at its bends.
-fn Course.tongues(self) -> List<List<Lobe>> {
-  source = Lobe { center: vent, radius: 48, day: 0 }
+// Each tongue of lava is given by its bends, as (x, y, radius, day).
+fn Course.tongues(self) -> List<List<Bend>> {
+  source = (vent.x, vent.y, 48, 0)
   match self {
     :plaza => [
-      [
-        source,
-        bend(232, 335, 66, 60),
-        bend(186, 400, 62, 90),
-        bend(84, 462, 46, 120),
-        bend(44, 570, 40, 240),
-      ],
-      [
-        source,
-        bend(310, 350, 56, 70),
-        bend(286, 462, 54, 120),
-        bend(214, 492, 52, 150),
-        bend(262, 548, 60, 200),
-        bend(264, 606, 44, 270),
-      ],
-      [
-        source,
-        bend(356, 290, 50, 45),
-        bend(404, 388, 52, 120),
-        bend(466, 398, 46, 150),
-        bend(546, 440, 38, 270),
-      ],
-      [
-        bend(350, 410, 50, 110), bend(366, 462, 48, 150), bend(422, 472, 46, 180),
-        bend(404, 536, 44, 240), bend(466, 546, 40, 290),
-      ],
-      [bend(150, 470, 48, 140), bend(140, 538, 44, 210), bend(168, 618, 42, 300)],
+      [source, (232, 335, 66, 60), (186, 400, 62, 90), (84, 462, 46, 120), (44, 570, 40, 240)],
+      [source, (310, 350, 56, 70), (286, 462, 54, 120), (214, 492, 52, 150)],
+      [source, (356, 290, 50, 45), (404, 388, 52, 120), (466, 398, 46, 150), (546, 440, 38, 270)],
+      [(214, 492, 52, 150), (262, 548, 60, 200), (264, 606, 44, 270)],
+      [(350, 410, 50, 110), (366, 462, 48, 150), (422, 472, 46, 180)],
+      [(422, 472, 46, 180), (404, 536, 44, 240), (466, 546, 40, 290)],
+      [(150, 470, 48, 140), (140, 538, 44, 210), (168, 618, 42, 300)],
+    ]
+    :orchards => [
+      [source, (368, 300, 52, 35), (412, 388, 54, 85), (480, 396, 48, 140), (550, 470, 42, 230)],
+      [source, (284, 324, 52, 85), (318, 410, 52, 115), (356, 468, 46, 120), (428, 472, 48, 180)],
+      [(428, 472, 48, 180), (446, 540, 62, 210), (504, 618, 50, 240), (500, 686, 40, 270)],
+      [(446, 540, 62, 210), (424, 612, 46, 265), (406, 686, 38, 300)],
+      [(284, 324, 52, 85), (200, 336, 48, 145), (216, 400, 48, 205), (150, 410, 38, 290)],
+      [(318, 410, 52, 115), (282, 470, 46, 178), (324, 540, 46, 238)],
+    ]
+    :bakery => [
+      [source, (186, 326, 56, 60), (132, 394, 54, 90), (84, 466, 46, 120), (116, 544, 48, 150)],
+      [(116, 544, 48, 150), (166, 620, 50, 180), (222, 686, 44, 210), (300, 698, 38, 270)],
+      [source, (270, 326, 50, 88), (222, 398, 52, 118), (176, 470, 50, 148), (210, 546, 48, 180)],
+      [(210, 546, 48, 180), (256, 616, 46, 235), (340, 624, 40, 295)],
+      [(270, 326, 50, 88), (318, 404, 50, 150), (276, 470, 48, 178), (304, 540, 42, 240)],
+      [(318, 404, 50, 150), (388, 396, 40, 265)],
     ]
   }
 }
 
-fn bend(x: Int, y: Int, radius: Int, day: Int) -> Lobe { Lobe { center: Point(x, y), radius, day } }
-
 const lobes_between_bends = 4
 
-fn fill_in(bends: [Lobe]) -> List<Lobe> {
-  var lobes: List<Lobe> = [bends[0]]
+type Bend = (Int, Int, Int, Int)
+
+fn fill_in(bends: [Bend]) -> List<Lobe> {
+  var lobes: List<Lobe> = [lobe_between(bends[0], bends[1], 0)]
   for i in 1..bends.size {
-    (from, to) = (bends[i - 1], bends[i])
-    for step in 1..=lobes_between_bends {
-      x = part_way(from.center.x, to.center.x, step)
-      y = part_way(from.center.y, to.center.y, step)
-      radius = part_way(from.radius, to.radius, step)
-      lobes.push(bend(x, y, radius, part_way(from.day, to.day, step)))
-    }
+    for step in 1..=lobes_between_bends { lobes.push(lobe_between(bends[i - 1], bends[i], step)) }
   }
 
   lobes
+}
+
+fn lobe_between(from: Bend, to: Bend, step: Int) -> Lobe {
+  Lobe {
+    center: Point(part_way(from.0, to.0, step), part_way(from.1, to.1, step)),
+    radius: part_way(from.2, to.2, step),
+    day: part_way(from.3, to.3, step),
+  }
 }
 
 fn part_way(from: Int, to: Int, step: Int) -> Int {

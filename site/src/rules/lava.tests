@@ -1,7 +1,14 @@
 import ./land
 import ./pieces { Family, Piece }
 
-fn two_lobes() -> Lava { Lava { lobes: [bend(0, 0, 50, 0), bend(0, 100, 20, 31)] } }
+fn two_lobes() -> Lava {
+  Lava {
+    lobes: [
+      Lobe { center: Point(0, 0), radius: 50, day: 0 },
+      Lobe { center: Point(0, 100), radius: 20, day: 31 },
+    ],
+  }
+}
 
 test "a lobe covers its ground from the end of the month in which it arrives" {
   expect two_lobes().covers(Point(30, 40), 0)

@@ -3,8 +3,10 @@ import ../game
 import ../rules/village { cart_count }
 import ../story/names
 import ../walk
+import ./new_game { NewGame }
 
 pub view Masthead() {
+  var is_asking = false
   live month = game.village.month
 
   <header class="dark">
@@ -35,6 +37,10 @@ pub view Masthead() {
           <Icon name={icons.undo_2}/>"Take back a month"
         </button>
       }
+      <button class="ghost small" on.click={@is_asking = true}>
+        <Icon name={icons.sprout}/>"Begin again"
+      </button>
     </div>
   </header>
+  if @is_asking { <NewGame on.close={@is_asking = false}/> }
 }
