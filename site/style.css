@@ -13,7 +13,8 @@
   --leaf: #2f6a2c;
 }
 
-body, .page { background: var(--night); }
+html, .page { background: var(--night); }
+dialog { background: var(--paper); }
 
 .page { display: grid; grid-template-columns: minmax(0, 1fr); gap: 0.6rem; padding: 0.6rem; }
 .stage, .margin { display: flex; flex-direction: column; gap: 0.6rem; min-width: 0; }

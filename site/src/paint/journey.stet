@@ -4,14 +4,14 @@ import math { pi }
 import ./brush { Pen, Spot, fill, ink, oval, placed, share_of, stroke }
 
 const arrives = 0.42
-const is_unloaded = 0.58
+const turns_back = 0.58
 
 const road: List<Spot> = [
   Spot(572.0, 598.0), Spot(660.0, 600.0), Spot(704.0, 622.0), Spot(730.0, 678.0),
   Spot(800.0, 688.0), Spot(875.0, 688.0), Spot(950.0, 688.0),
 ]
 
-pub fn unloading(trip: F64) -> F64 { share_of(trip, arrives, is_unloaded) }
+pub fn unloading(trip: F64) -> F64 { share_of(trip, arrives, turns_back) }
 
 pub fn flowing(trip: F64) -> F64 { share_of(trip, 0.35, 0.95) }
 
@@ -22,7 +22,7 @@ fn along(route: [Spot], share: F64) -> Spot {
 }
 
 fn cart_spot(trip: F64) -> Spot {
-  along(road, share_of(trip, 0.0, arrives) - share_of(trip, is_unloaded, 1.0))
+  along(road, share_of(trip, 0.0, arrives) - share_of(trip, turns_back, 1.0))
 }
 
 // Where one of `count` loads sits on the cart.
@@ -42,11 +42,13 @@ pub fn walker(home: Spot, hut: Spot, trip: F64) -> Spot {
   along(route, trip).plus(0.0, -2.0 * (trip * 60.0).sin().abs())
 }
 
-pub fn paint_cart(pen: Pen, trip: F64) {
+// After its last trip, the cart stays on the new side.
+pub fn paint_cart(pen: Pen, progress: F64, comes_back: Bool) {
+  trip = if comes_back { progress } else { min(progress, arrives) }
   at = cart_spot(trip)
   oval(pen, "rgb(50 36 20 / 0.18)", at.plus(6.0, 0.0), 50.0, 5.0)
   placed(pen, at, 1.0, () => {
-    if is_unloaded < trip < 1.0 { pen.scale(-1, 1) }
+    if turns_back < trip < 1.0 { pen.scale(-1, 1) }
     paint_ox(pen, 4.0 * ((at.x - road[0].x) / 9.0).sin())
     stroke(pen, "#5d3d24", 2.5, "M10 -18L42 -25M-43 -18V-30M14 -18V-30")
     stroke(pen, ink, 8.0, "M-41 -18H12")

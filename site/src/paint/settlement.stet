@@ -48,7 +48,7 @@ pub fn paint_pieces(pen: Pen, village: Village, trip: F64) {
     paint_piece(pen, village, piece, trip)
   }
 
-  journey.paint_cart(pen, trip)
+  journey.paint_cart(pen, trip, not village.is_over())
   cargo = village.cargo()
   for index, piece in cargo {
     paint_shapes(pen, figures.riding(piece), journey.seat(index, cargo.size, 0.0), riding_scale)

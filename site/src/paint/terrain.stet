@@ -28,7 +28,7 @@ fn paint_sky(pen: Pen, ash: F64) {
   pen.fill_style = sky
   pen.fill_rect(0, 0, land.width, 220)
 
-  sun = Spot(1010.0, mix(58.0, 92.0, ash))
+  sun = Spot(900.0, mix(58.0, 92.0, ash))
   glow(pen, "255 240 200", 0.6, sun, 110.0)
   oval(pen, "rgb(255 {mix(246.0, 190.0, ash)} {mix(214.0, 130.0, ash)})", sun, 24.0, 24.0)
 
