@@ -38,3 +38,4 @@ svg.portrait { flex: none; width: var(--portrait, 3.2rem); height: auto; }
 .notebook .ledger :is(th, td) { padding: 0.35rem 0.4rem; background: var(--paper); font-size: 0.9rem; line-height: 1.2; }
 .notebook .ledger td { white-space: normal; }
 .notebook .ledger th:last-child { text-align: start; }
+.frame .zoomable-frame { background: var(--night); }

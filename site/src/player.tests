@@ -4,8 +4,17 @@ import test_tabs { BrowserTab, TestColor, css, open_blank_tab, wait }
 import ./rules/logbook { Logbook }
 
 // Opens the page on a saved game, with few frames, since each is slow to paint.
-pub fn open_game(book: Logbook = Logbook {}, is_still: Bool = true) -> BrowserTab {
+pub fn open_game(
+  book: Logbook = Logbook {},
+  is_still: Bool = true,
+  is_phone: Bool = false,
+) -> BrowserTab {
   tab = open_blank_tab()
+  if is_phone {
+    tab.resize(390, 800)
+    tab.add_touch_screen()
+  }
+
   tab.set_reduced_motion(is_still)
   tab.set_frame_rate(4)
   tab.store(:local, "logbook", json.encode(book))

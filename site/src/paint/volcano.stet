@@ -94,7 +94,7 @@ pub fn paint_forecast(pen: Pen, lava: Lava, day: F64) {
 }
 
 fn paint_crust(pen: Pen, blob: Blob) {
-  for i in 0..9 {
+  for i in 0..5 {
     angle = scatter(i, blob.seed + 100) * tau
     reach = scatter(i, blob.seed + 200).sqrt() * blob.radius * 0.74
     at = blob.at.plus(angle.cos() * reach, angle.sin() * reach)

@@ -7,3 +7,9 @@
 .outlook p { margin: 0; font-size: 0.92rem; }
 .cost { color: var(--lava); }
 .gain { margin-left: 0.5rem; color: var(--leaf); }
+
+@media (max-width: 600px) {
+  .cart { justify-content: space-between; gap: 0.5rem; padding-inline: 0.6rem; }
+  .bed { --portrait: 2.2rem; grid-template-columns: repeat(4, 2.4rem); }
+  .outlook { order: 1; flex-basis: 100%; }
+}

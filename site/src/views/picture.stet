@@ -6,8 +6,7 @@ import ../paint/postcard { Postcard }
 import ../paint/scene { Scene }
 import ../rules/land
 
-// A canvas is never coarser than this, so that it stays sharp when a phone zooms in on it.
-const fewest_pixels = 1500
+const fewest_pixels = 300
 const most_pixels = 2600
 
 pub type Subject = the_move(Scene) | the_tour(Postcard)
@@ -49,8 +48,10 @@ fn paint(pen: Pen, subject: Subject, layer: Layer, seconds: F64) {
   }
 }
 
+// The width on the screen includes any zoom, so the picture stays sharp.
 fn pixels_across(canvas: HTMLCanvasElement) -> Int {
-  (F64(canvas.client_width) * window.device_pixel_ratio).to_int_clamped(fewest_pixels, most_pixels)
+  pixels = canvas.get_bounding_client_rect().width * window.device_pixel_ratio
+  pixels.round().to_int_clamped(fewest_pixels, most_pixels)
 }
 
 // Clears a canvas, and sets its pen to measure in paces.

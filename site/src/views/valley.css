@@ -1,4 +1,8 @@
-.frame { border-radius: 8px; overflow: hidden; }
+.frame { position: relative; aspect-ratio: 1200 / 760; border-radius: 8px; overflow: hidden; }
+
+@media (max-width: 600px) {
+  .frame.planning { aspect-ratio: 1; }
+}
 
 /* The frame fits itself to its picture, so the map asks for more room than it can have. */
 .valley { position: relative; width: 100vw; max-width: 100%; aspect-ratio: 1200 / 760; }

@@ -1,6 +1,7 @@
 // The map. The canvas does all the drawing, and unseen buttons lie over it, so that the pointer,
 // the keyboard and a screen reader can all play.
 import extra/zoomable { Zoomable }
+import extra/zoomable/zoom { Zoom }
 import ../game
 import ../paint/scene { Scene }
 import ../rules/land { Plot, Point }
@@ -13,17 +14,43 @@ import ./picture { Picture }
 
 live scene = Scene { village: game.village, picked: game.picked, trip: game.trip }
 
+// A phone has room for one bank of the river at a time, so it's shown the one that's needed next.
+live phone_view = if game.trip < 1.0 or game.village.is_over() {
+  Zoom()
+} else if game.picked is some(piece)
+    and (game.village.refusal(piece) is none or game.village.site(piece) != piece.home) {
+  Zoom(scale: 2.1, x: 0.76, y: 0.59)
+} else {
+  Zoom(scale: 2.0, x: 0.27, y: 0.59)
+}
+
 pub view Valley() {
-  <Zoomable label="The valley" most={4.0} class="frame" key={walk.is_on}>
-    <div class="valley">
-      if walk.postcard is some(postcard) {
-        <Picture subject={:the_tour(postcard)} label="The valley, fifty years later"/>
-      } else {
-        <Picture subject={:the_move(@scene)} label="A map of the valley"/>
-        <Targets/>
-      }
-    </div>
-  </Zoomable>
+  var shown = Zoom()
+
+  task follow_the_player {
+    restart on @phone_view
+
+    if Window.matches_media("(max-width: 600px)") { @shown = @phone_view }
+  }
+
+  task zoom_out_for_the_tour {
+    run while walk.is_on
+
+    @shown = Zoom()
+  }
+
+  <div class="frame" class.planning={not game.village.is_over()}>
+    <Zoomable label="The valley" most={4.0} fills={true} zoom={edit @shown}>
+      <div class="valley">
+        if walk.postcard is some(postcard) {
+          <Picture subject={:the_tour(postcard)} label="The valley, fifty years later"/>
+        } else {
+          <Picture subject={:the_move(@scene)} label="A map of the valley"/>
+          <Targets/>
+        }
+      </div>
+    </Zoomable>
+  </div>
 }
 
 view Targets() {

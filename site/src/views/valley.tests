@@ -69,3 +69,12 @@ test "the page fits a phone" {
   tab.click("The Tapia sisters")
   expect not tab.overflows_horizontally(css("html"))
 }
+
+test "a phone is shown the bank that it needs next" {
+  tab = open_game(is_phone: true)
+  expect tab.bounding_box("The bell").width > 40.0
+  tab.tap("The bell")
+  tab.tap("6 Low Street")
+  tab.tap("The oven")
+  expect tab.is_visible("Unload the bell") and tab.texts(css(".about h2")) == ["The oven"]
+}
