@@ -107,3 +107,18 @@ test "the game goes on with a damaged save, or with no room to save" {
   tab.click("Send the cart")
   expect text(tab, ".date") == "April 1943 · cart 2 of 10"
 }
+
+test "an answer about one cart doesn't send the next, which another tab has got to" {
+  tab = open_game()
+  tab.click("Send the cart")
+  other = open_tab("/")
+  load(other, "The bell", "1 High Street")
+  other.click("Send the cart")
+  tab.click("Send it empty")
+  expect text(tab, ".date") == "April 1943 · cart 2 of 10"
+}
+
+test "the page survives random clicking" {
+  set_time_limit(120s)
+  open_game(book: play([[(:bell, 0)]], months: each(1, 9))).run_random_steps(40)
+}

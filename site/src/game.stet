@@ -57,10 +57,12 @@ pub action send_cart() {
   skip if running
 
   if @village.cargo().is_empty() {
+    asked_about = @saved.value
     detail = "The month will pass, and the lava won't wait."
-    if not await dialog.confirm("Send the cart empty?", detail: detail, accept: "Send it empty") {
-      return
-    }
+    is_sure = await dialog.confirm("Send the cart empty?", detail: detail, accept: "Send it empty")
+
+    // Another tab may have played on while the question was open.
+    if not is_sure or @saved.value != asked_about { return }
   }
 
   @saved.change(it => it.send_cart())
