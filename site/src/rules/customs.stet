@@ -53,6 +53,9 @@ pub fn standing(village: Village, custom: Custom) -> Standing {
     within_100_paces(village, custom.blend.family, custom.blend.thing)
   }
 
+  // Once the bridge is closed, no custom is left undecided.
+  claim if village.is_over() { result != :parted }
+
   if are_together(village, custom.needs) {
     has_crossed = custom.needs.all(piece => village.fate(piece) is :moved(_, _))
     return if has_crossed { :kept } else { :in_old_village }

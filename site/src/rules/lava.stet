@@ -7,7 +7,8 @@ pub const days_in_month = 30
 // Where the ground first opened, in the Rangels' cornfield.
 pub const vent = Point(280, 240)
 
-pub data Lobe { center: Point, radius: Int, day: Int }
+pub type Radius = Int where 0 <= it <= land.width
+pub data Lobe { center: Point, radius: Radius, day: Int }
 
 pub data Lava { lobes: List<Lobe> }
 

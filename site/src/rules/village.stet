@@ -92,7 +92,11 @@ pub fn Village.moved_in(self, month: Int) -> List<Piece> {
   Piece.all.filter(piece => @fate(piece) is :moved(_, when) and when == month)
 }
 
-pub fn Village.has_gone(self, family: Family) -> Bool { @fate(family.piece).is_settled() }
+pub fn Village.has_gone(self, family: Family) -> Bool {
+  claim result == (@fate(family.piece) is :moved(_, _) | :walked(_))
+
+  @fate(family.piece).is_settled()
+}
 
 // How near the lava has to come before a family agrees to go.
 pub fn Village.alarm_paces(self, family: Family) -> Int {
@@ -100,7 +104,27 @@ pub fn Village.alarm_paces(self, family: Family) -> Int {
 }
 
 pub fn Village.agrees(self, family: Family) -> Bool {
+  // Only lava that has come counts as danger, and only a family that has left sets an example.
+  spec examples = family.heeds.count(other => @has_gone(other))
+  claim result == any lobe in @lava.lobes {
+    lobe.day <= @month * 30
+      and family.piece.home.is_within(
+        lobe.radius + family.alarm_paces + 100 * examples,
+        lobe.center,
+      )
+  }
+
   @lava.is_within(@alarm_paces(family), family.piece.home, @month)
+}
+
+// The carter can count on a family's word, whoever else leaves and however long it has to wait.
+pub proof fn agreement_lasts(earlier: Village, later: Village, family: Family) {
+  require later.lava == earlier.lava and later.month >= earlier.month
+  require every other: Family {
+    if earlier.has_gone(other) { later.has_gone(other) }
+  }
+
+  claim if earlier.agrees(family) { later.agrees(family) }
 }
 
 // How many carts will leave before the lava reaches a piece, counting this month's. It's none if
