@@ -1,5 +1,6 @@
 import widgets/dialog
 import widgets/toasts
+import widgets/tooltips
 import ./game
 import ./views/card { Card }
 import ./views/cart { Cart }
@@ -21,5 +22,6 @@ view Page() {
     </aside>
     <dialog.ConfirmDialog/>
     <toasts.ToastList/>
+    <tooltips.Tooltips/>
   </main>
 }

@@ -1,4 +1,4 @@
-import test_tabs { css }
+import test_tabs { css, wait }
 import ../player { color, load, open_game, text }
 import ../rules/games { mixed_game, play }
 
@@ -8,8 +8,11 @@ test "a custom is parted, promised by the cart, and then kept" {
   tab = open_game(book: play([[(:bravos, 6), (:drum, 7)]]))
   tab.click("The jacaranda")
   expect text(tab, ".customs h3, .customs .badge") == "Purple Waltz | parted"
-  expect tab.attribute("2 High Street", "title") == "Helps Purple Waltz"
-  expect tab.attribute("3 High Street", "title") is none
+  expect tab.attribute("2 High Street", "data-tip") == "Helps Purple Waltz"
+  expect tab.attribute("3 High Street", "data-tip") is none
+  tab.hover("2 High Street")
+  wait(1s)
+  expect tab.is_visible("Helps Purple Waltz")
 
   // The star on that plot is the waltz's purple, and the next plot has none.
   expect color(tab, 877, 273).b == 0xcc and color(tab, 877, 273).r == 0x8a

@@ -70,7 +70,7 @@ view Targets() {
     <Target
       at={land.center(plot)}
       aria-label={plot_label(plot)}
-      title={plot_hint(plot)}
+      data-tip={plot_hint(plot)}
       on.click={game.choose_plot(plot)}
     />
   }
