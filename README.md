@@ -56,8 +56,8 @@ the code, and those are only tested.
 
 **Only tested:** the hints, warnings, chronicle, ledger and tour; saving, taking back and playing in
 two tabs; and that each course has a game in which no custom lapses. Tests read back a few pixels of
-the map, for the bell, the lava, a hut, the countdowns, a hint and a kept custom. The rest of the
-drawing was checked by eye.
+the map, for the bell, the lava and its forecast, a hut, the countdowns, a family's alarm, a hint and
+a kept custom. The rest of the drawing was checked by eye.
 
 ## The code
 
@@ -65,6 +65,6 @@ In `site/src`, `rules/` has the game, with no vars or views. `story/` puts it in
 draws it, and `views/` is the page. `game.stet` and `walk.stet` hold the state. Only the player's
 choices are saved, and the village is rebuilt from them by the rules.
 
-The page uses Stet's look, icons, dialog, toasts, tabs, data table and zoomable frame. It leaves out
-extra/undo, since the saved list of trips is already a history, and lasts through a reload. It
-leaves out widgets/shortcuts, since Escape is its only shortcut.
+The page uses Stet's look, icons, dialog, toasts, tooltips, tabs, data table and zoomable frame. It
+leaves out extra/undo, since the saved list of trips is already a history, and lasts through a
+reload. It leaves out widgets/shortcuts, since Escape is its only shortcut.

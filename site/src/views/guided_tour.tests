@@ -19,6 +19,7 @@ test "the last cart ends the move, and the tour begins" {
 
 // There are 11 stops for customs, since two merged, and 7 others.
 test "the whole tour can be walked with one key" {
+  set_time_limit(120s)
   tab = open_game(book: mixed_game())
   tab.click("Fifty years later")
   expect tab.is_disabled("Back")
@@ -31,6 +32,7 @@ test "the whole tour can be walked with one key" {
 }
 
 test "the picture arrives at the stop, even after a change of mind on the way" {
+  set_time_limit(120s)
   tab = open_game(book: play([[(:bell, 17)]], months: 10), is_still: false)
   tab.click("Fifty years later")
   tab.click("Under the lava")

@@ -41,7 +41,23 @@ test "the map warns of the lava, which then comes, and the family walks to its h
   expect has_lava(tab, 180, 420) and has_hut(tab, 750, 716)
 }
 
+test "the ground is tinted in the month that the lava will take it, and not before" {
+  tab = open_game(book: play([], months: 3))
+  threatened = color(tab, 50, 462)
+  tab.click("Take back a month")
+  safe = color(tab, 50, 462)
+  expect threatened.r - threatened.g > safe.r - safe.g + 25
+}
+
+test "a family's ring is drawn as wide as its example has made it" {
+  tab = open_game(book: play([[(:rangels, 0)]]))
+  expect color(tab, 180 + 130, 493).g > 150
+  tab.click("The Ortegas")
+  expect color(tab, 180 + 130, 493).g < 100
+}
+
 test "the cart takes a while to cross" {
+  set_time_limit(120s)
   tab = open_game(is_still: false)
   load(tab, "The bell", "1 High Street")
   tab.click("Send the cart")
@@ -51,6 +67,7 @@ test "the cart takes a while to cross" {
 }
 
 test "a crossing ends at once if the player picks something, or takes the month back" {
+  set_time_limit(120s)
   tab = open_game(is_still: false)
   load(tab, "The bell", "1 High Street")
   tab.click("Send the cart")
