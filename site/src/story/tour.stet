@@ -63,7 +63,7 @@ fn first_load(village: Village) -> List<Stop> {
   for month in 0..village.month {
     load = village.moved_in(month)
     if load.is_empty() { continue }
-    speech = "The first load came up these steps in {names.month_name(month)} of 1943, and it was {list(load)}. There was nothing here then but grass and the spring. Every child has to draw it in second grade."
+    speech = "The first load came up from the river in {names.month_name(month)} of 1943, and it was {list(load)}. There was nothing here then but grass and the spring. Every child has to draw it in second grade."
     return [stop(village, "Where it began", "The first load", load, [speech])]
   }
 

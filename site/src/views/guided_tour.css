@@ -2,7 +2,7 @@
 .bar p { flex: 1 1 16rem; margin: 0; line-height: 1.3; }
 .tally { display: block; }
 
-.speech { flex: none; min-height: 23rem; padding: 1.2rem 1.4rem; }
+.speech { flex: none; padding: 1.2rem 1.4rem; }
 .topic { color: var(--lava); letter-spacing: 0.12em; text-transform: uppercase; }
 h2 { margin: 0.1rem 0 0; font-size: 1.9rem; font-style: italic; font-weight: normal; line-height: 1.15; }
 .speech p { margin: 0.7rem 0 0; font-size: 1.1rem; line-height: 1.38; }
@@ -12,3 +12,8 @@ h2 { margin: 0.1rem 0 0; font-size: 1.9rem; font-style: italic; font-weight: nor
 .itinerary button { color: inherit; text-align: start; }
 .itinerary button:hover { color: #fff; }
 .itinerary [aria-current="true"] { color: #ffc24a; font-weight: bold; }
+
+/* The list of stops stays put as the speeches change length. */
+@media (min-width: 960px) {
+  .speech { min-height: 23rem; }
+}
