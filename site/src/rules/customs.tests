@@ -1,5 +1,6 @@
 import ./games { best_game, mixed_game, play }
 import ./lava { Course }
+import ./logbook { Logbook }
 
 test "every custom is alive in the old village at the start" (custom: Custom) {
   expect standing(play([]).village(), custom) == :in_old_village
@@ -25,6 +26,50 @@ test "a custom is parted by the move, and kept once all of it is close again" {
 test "three in a row aren't close enough, since the ends don't touch" {
   village = play([[(:bravos, 0), (:drum, 1)], [(:jacaranda, 2)]]).village()
   expect standing(village, :purple_waltz) == :lapsed(:too_far(:bravos, :jacaranda))
+}
+
+// How a custom stands after each cart, beginning with March's.
+fn standings(book: Logbook, custom: Custom) -> List<Standing> {
+  book.history()[1..].map(village => standing(village, custom))
+}
+
+fn lapsed_for(months: Size, reason: Loss) -> List<Standing> {
+  List.filled(months, Standing.lapsed(reason))
+}
+
+test "a later burial isn't blamed for pieces that were set too far apart" {
+  book = play([[(:bravos, 0), (:drum, 4)]], months: 10)
+  expect book.village().fate(:jacaranda) == :buried(9)
+  expect standings(book, :purple_waltz) == lapsed_for(10, :too_far(:bravos, :drum))
+}
+
+test "a later placement doesn't change which pieces were too far apart" {
+  book = play([[(:drum, 0), (:jacaranda, 4)], [(:bravos, 1)]], months: 10)
+  expect standings(book, :purple_waltz) == lapsed_for(10, :too_far(:drum, :jacaranda))
+}
+
+test "a later burial isn't blamed for a walk" {
+  book = play([], months: 10)
+  expect standings(book, :saints_walk)
+    == List.filled(5, Standing.in_old_village) + lapsed_for(5, :walked(:anselmo))
+  expect standings(book, :measuring)
+    == List.filled(7, Standing.in_old_village) + lapsed_for(3, :walked(:chela))
+}
+
+test "of two burials the earlier is blamed, or in one month the one that the custom lists first" {
+  east = play([], months: 10, course: :orchards)
+  expect east.village().fate(:crib) == :buried(4)
+  expect standings(east, :seed_blessing)
+    == List.filled(2, Standing.in_old_village) + lapsed_for(8, :buried(:cross))
+  expect standings(play([], months: 10), :seed_blessing)
+    == List.filled(1, Standing.in_old_village) + lapsed_for(9, :buried(:crib))
+}
+
+test "a lapsed custom keeps its reason until it merges" {
+  book = play([[(:rangels, 0), (:cross, 4)], [(:hives, 1)]], months: 5)
+  expect standings(book, :seed_blessing)
+    == lapsed_for(4, :too_far(:rangels, :cross)) + [Standing.merged]
+  expect blends(book.village()) == [Blend.honeyed_seed]
 }
 
 test "two customs merge only once both are lost" {

@@ -6,6 +6,10 @@ fn speech(village: Village, title: Str) -> List<Text> {
   stops(village).first_where(it => it.title == title)?.speech else []
 }
 
+fn shown(village: Village, title: Str) -> List<Piece> {
+  stops(village).first_where(it => it.title == title)?.pieces else []
+}
+
 test "the tour explains the village by the carter's own choices" {
   village = mixed_game().village()
   expect speech(village, "The first load")[0]
@@ -22,6 +26,27 @@ test "the tour explains the village by the carter's own choices" {
     .ends_with("have the corn crib, the stone cross, the oven, the long table and the bench.")
   expect tally(village)
     == "That's 9 things moved, 3 left standing and 5 buried, with 5 customs kept, 2 merged and 5 lapsed."
+}
+
+test "the tour names and shows the two pieces that were first set too far apart" {
+  village = play([[(:bravos, 0), (:drum, 4)]], months: 10).village()
+  expect speech(village, "Purple Waltz")[0]
+    .ends_with("But the Bravos and the big drum were set down too far apart.")
+  expect shown(village, "Purple Waltz") == [Piece.bravos, :drum]
+
+  other = play([[(:drum, 0), (:jacaranda, 4)], [(:bravos, 1)]], months: 10).village()
+  expect speech(other, "Purple Waltz")[0]
+    .ends_with("But the big drum and the jacaranda were set down too far apart.")
+  expect shown(other, "Purple Waltz") == [Piece.drum, :jacaranda]
+}
+
+test "the tour blames the lava only for the customs that it ended" {
+  village = play([], months: 10).village()
+  expect speech(village, "Saint's Walk")[0]
+    .ends_with("But Father Anselmo had to walk to the river huts.")
+  expect speech(village, "Measuring Day")[0]
+    .ends_with("But Doña Chela had to walk to the river huts.")
+  expect speech(village, "Seed Blessing")[0].ends_with("But the corn crib went under the lava.")
 }
 
 test "the tour tells who lives together again, who doesn't, and who has just met" {

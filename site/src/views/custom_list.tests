@@ -50,6 +50,24 @@ test "the list says how each custom ended, and why" {
   expect tab.count(css(".hint")) == 0
 }
 
+test "taking back the month of a lapse takes back its reason" {
+  set_time_limit(120s)
+  tab = open_game(book: play([[(:bravos, 0), (:drum, 4)]]))
+  waltz = ".customs li:nth-child(6) .badge, .customs li:nth-child(6) .cause"
+  expect text(tab, waltz) == "lapsed | The Bravos and the big drum were set down too far apart."
+  tab.click("Take back a month")
+  expect text(tab, waltz) == "in the old village"
+  tab.click("Unload the big drum")
+  tab.click("Send the cart")
+  for _ in 1..10 {
+    expect text(tab, waltz) == "parted"
+    tab.click("Send the cart")
+    tab.click("Send it empty")
+  }
+
+  expect text(tab, waltz) == "lapsed | The jacaranda went under the lava."
+}
+
 test "a piece can be picked from its custom, which then says how it might merge" {
   tab = open_game()
   tab.click("oven")

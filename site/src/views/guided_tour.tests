@@ -17,6 +17,20 @@ test "the last cart ends the move, and the tour begins" {
   expect text(tab, ".date, .speech h2") == "New San Isidro, 1993 | At the bridge"
 }
 
+test "a saved game gives the reason that a custom lapsed with, in the list and on the tour" {
+  tab = open_game()
+  march = `[{"piece":"bravos","plot":0},{"piece":"drum","plot":4}]`
+  saved = `{"course":"plaza","trips":[` + march + `,[],[],[],[],[],[],[],[],[]],"cart":[]}`
+  tab.store(:local, "logbook", saved)
+  tab.reload()
+  expect text(tab, ".customs li:nth-child(6) .cause")
+    == "The Bravos and the big drum were set down too far apart."
+  tab.click("Fifty years later")
+  tab.click("Purple Waltz")
+  expect tab.texts(css(".speech p"))[0]
+    .ends_with("But the Bravos and the big drum were set down too far apart.")
+}
+
 // There are 11 stops for customs, since two merged, and 7 others.
 test "the whole tour can be walked with one key" {
   set_time_limit(120s)
