@@ -53,6 +53,9 @@ pub fn standing(village: Village, custom: Custom) -> Standing {
     within_100_paces(village, custom.blend.family, custom.blend.thing)
   }
 
+  // No reason is given before it has happened, even in the month of the lapse.
+  claim if result is :lapsed(reason) { has_happened(village, custom, reason) }
+
   // Once the bridge is closed, no custom is left undecided.
   claim if village.is_over() { result != :parted }
 
@@ -63,6 +66,30 @@ pub fn standing(village: Village, custom: Custom) -> Standing {
 
   cause = loss(village, custom) else return :parted
   if has_begun(village, custom.blend) { :merged } else { :lapsed(cause) }
+}
+
+// While a custom stays lapsed, its reason never changes. So whatever is blamed later on had already
+// happened when the custom lapsed.
+pub proof fn reason_lasts(earlier: Village, later: Village, custom: Custom) {
+  require later.follows(earlier)
+
+  claim if standing(earlier, custom) is :lapsed(first)
+      and standing(later, custom) is :lapsed(last) {
+    last == first and has_happened(earlier, custom, last)
+  }
+}
+
+spec fn has_happened(village: Village, custom: Custom, reason: Loss) -> Bool {
+  match reason {
+    :buried(thing) => custom.needs.has(thing) and village.fate(thing) is :buried(_)
+    :left_behind(thing) => custom.needs.has(thing) and village.fate(thing) == :left_standing
+    :walked(family) => custom.needs.has(family) and village.fate(family) is :walked(_)
+    :too_far(a, b) => custom.needs.has(a)
+      and custom.needs.has(b)
+      and village.fate(a) is :moved(_, _)
+      and village.fate(b) is :moved(_, _)
+      and not within_100_paces(village, a, b)
+  }
 }
 
 spec fn within_100_paces(village: Village, a: Piece, b: Piece) -> Bool {

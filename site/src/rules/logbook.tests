@@ -35,3 +35,12 @@ test "any logbook at all ends with every custom decided" (trips: [List<Load>; 12
     }
   }
 }
+
+test "in any game, a lapsed custom keeps its reason" (trips: [List<Load>; 10], course: Course) {
+  history = Logbook { course, trips: trips.map(trip => trip) }.history()
+  for custom in Custom.all {
+    lapses =
+      history.map(village => customs.standing(village, custom)).filter(it => it is :lapsed(_))
+    for lapse in lapses { expect lapse == lapses[0] }
+  }
+}

@@ -29,6 +29,15 @@ pub fn Fate.plot(self) -> Plot? {
   }
 }
 
+// The month in which a fate was settled. Nothing is left standing until the last.
+fn Fate.month(self) -> Int? {
+  match self {
+    :at_home | :on_cart(_) => none
+    :moved(_, month) | :walked(month) | :buried(month) => month
+    :left_standing => cart_count - 1
+  }
+}
+
 pub type Refusal = already_settled | unwilling(Family) | too_heavy | plot_taken
 
 // `month` counts the months that have gone by.
@@ -50,6 +59,10 @@ pub type Village { pub readonly lava: Lava, pub readonly month: Int, fates: List
       @fates[Int(piece)].is_settled()
     }
   }
+  // Whatever is settled was settled in a month that has gone by.
+  claim every piece: Piece {
+    if @fates[Int(piece)].month() is some(month) { 0 <= month < @month }
+  }
   // No plot is given out twice.
   claim every a: Piece {
     every b: Piece {
@@ -66,6 +79,17 @@ pub fn Village.new(lava: Lava) -> Village {
 pub fn Village.fate(self, piece: Piece) -> Fate { @fates[Int(piece)] }
 
 pub fn Village.is_over(self) -> Bool { @month == cart_count }
+
+// This village has the same past as the earlier one, and whatever else has happened is dated since.
+pub spec fn Village.follows(self, earlier: Village) -> Bool {
+  @month >= earlier.month and every piece: Piece {
+    if earlier.fate(piece).is_settled() {
+      @fate(piece) == earlier.fate(piece)
+    } else {
+      @fate(piece).month() is not some(month) or month >= earlier.month
+    }
+  }
+}
 
 // Where a piece stands, unless it's buried. What's on the cart hasn't left yet.
 pub fn Village.position(self, piece: Piece) -> Point? {
@@ -158,6 +182,7 @@ pub fn Village.load(edit self, piece: Piece, plot: Plot) {
   claim succeeds == (not old @fate(piece).is_settled() and is_allowed and has_room and is_free)
   claim if fails { identical(self, old self) } else { @fate(piece) == :on_cart(plot) }
   claim every other: Piece { other == piece or @fate(other) == old @fate(other) }
+  claim @follows(old self)
 
   if @refusal(piece) is some(reason) { fail reason }
   if @holder(plot) is some(holder) and holder != piece { fail Refusal.plot_taken }
@@ -167,6 +192,7 @@ pub fn Village.load(edit self, piece: Piece, plot: Plot) {
 // The cart crosses first, and then the lava has its month.
 pub fn Village.send_cart(edit self) {
   claim @month == min(old @month + 1, cart_count)
+  claim @follows(old self)
 
   // A fate is settled just once.
   claim every piece: Piece {
