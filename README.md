@@ -43,8 +43,15 @@ that a thing at home is buried just when the lava covers it.
 exactly when none of its parts is buried and each is within 100 paces of the others, that a kept one
 has wholly crossed the river, and that none is still called parted at the end. Two lost customs
 merge if a certain family of one is beside a certain thing of the other. That those two are within
-100 paces is proved. That both customs have to be lost first, and the reason given for a lapse, are
-only tested.
+100 paces is proved. That both customs have to be lost first is only tested.
+
+**A lapsed custom keeps the reason that it lapsed with,** until it merges or that month is taken
+back. If several things end it in one month, a burial is blamed first, then a walk, then two pieces
+set too far apart, and then a thing left behind. Between two of a kind, the order in which the
+custom lists its pieces decides. It's proved that the reason names the custom's own pieces, that it
+had already happened when the custom lapsed, and that no loading or sending changes it while the
+custom stays lapsed. The order within a month is only tested. So is that the list and the tour give
+the same reason, also after a reload, and that the tour shows the two pieces that were too far apart.
 
 **Families agree according to the visible danger and who has gone.** Each has a distance at which
 the lava alarms it, which grows by 100 paces for each family that it heeds and that has left. It's

@@ -1,6 +1,6 @@
-// A custom's standing is never stored. It's worked out from where everyone and everything is now.
+// A custom's standing is never stored. It's worked out from each piece's fate, and when that came.
 import ./pieces { Piece }
-import ./village { Village }
+import ./village { Village, cart_count }
 
 // A custom that's lost may live on in its `blend`, which it shares with one other custom.
 pub table Custom | needs: List<Piece>                | blend: Blend {
@@ -54,7 +54,7 @@ pub fn standing(village: Village, custom: Custom) -> Standing {
   }
 
   // No reason is given before it has happened, even in the month of the lapse.
-  claim if result is :lapsed(reason) { has_happened(village, custom, reason) }
+  claim if result is :lapsed(reason) { concerns(custom, reason) and has_happened(village, reason) }
 
   // Once the bridge is closed, no custom is left undecided.
   claim if village.is_over() { result != :parted }
@@ -62,6 +62,16 @@ pub fn standing(village: Village, custom: Custom) -> Standing {
   if are_together(village, custom.needs) {
     has_crossed = custom.needs.all(piece => village.fate(piece) is :moved(_, _))
     return if has_crossed { :kept } else { :in_old_village }
+  }
+
+  prove every a in custom.needs {
+    concerns(custom, :buried(a))
+      and concerns(custom, :walked(a))
+      and concerns(custom, :left_behind(a))
+  }
+
+  prove every a in custom.needs {
+    every b in custom.needs { concerns(custom, :too_far(a, b)) }
   }
 
   cause = loss(village, custom) else return :parted
@@ -75,20 +85,34 @@ pub proof fn reason_lasts(earlier: Village, later: Village, custom: Custom) {
 
   claim if standing(earlier, custom) is :lapsed(first)
       and standing(later, custom) is :lapsed(last) {
-    last == first and has_happened(earlier, custom, last)
+    last == first and has_happened(earlier, last)
+  }
+
+  // A loss that had happened keeps its month, and any other comes later.
+  prove every reason: Loss {
+    if month_of(earlier, reason) is some(month) {
+      month < earlier.month and month_of(later, reason) == month
+    } else {
+      month_of(later, reason) is not some(month) or month >= earlier.month
+    }
   }
 }
 
-spec fn has_happened(village: Village, custom: Custom, reason: Loss) -> Bool {
+spec fn has_happened(village: Village, reason: Loss) -> Bool {
   match reason {
-    :buried(thing) => custom.needs.has(thing) and village.fate(thing) is :buried(_)
-    :left_behind(thing) => custom.needs.has(thing) and village.fate(thing) == :left_standing
-    :walked(family) => custom.needs.has(family) and village.fate(family) is :walked(_)
-    :too_far(a, b) => custom.needs.has(a)
-      and custom.needs.has(b)
-      and village.fate(a) is :moved(_, _)
+    :buried(thing) => village.fate(thing) is :buried(_)
+    :left_behind(thing) => village.fate(thing) == :left_standing
+    :walked(family) => village.fate(family) is :walked(_)
+    :too_far(a, b) => village.fate(a) is :moved(_, _)
       and village.fate(b) is :moved(_, _)
       and not within_100_paces(village, a, b)
+  }
+}
+
+spec fn concerns(custom: Custom, reason: Loss) -> Bool {
+  match reason {
+    :buried(piece) | :left_behind(piece) | :walked(piece) => custom.needs.has(piece)
+    :too_far(a, b) => custom.needs.has(a) and custom.needs.has(b)
   }
 }
 
@@ -114,23 +138,54 @@ fn are_together(village: Village, pieces: [Piece]) -> Bool {
   pieces.all(a => pieces.all(b => are_close(village, a, b)))
 }
 
-// What has put a custom past saving, if anything has.
+// What first put a custom past saving, if anything has.
 pub fn loss(village: Village, custom: Custom) -> Loss? {
+  claim if result is some(reason) {
+    concerns(custom, reason) and has_happened(village, reason)
+  } else {
+    every reason: Loss {
+      not (concerns(custom, reason) and has_happened(village, reason))
+    }
+  }
+
+  // One that hasn't happened counts as later than any month.
+  first = try possible_losses(custom).min_by(it => month_of(village, it) else cart_count)
+  if month_of(village, first) is none { none } else { first }
+}
+
+// Of several that happen in one month, the first in this list is blamed.
+fn possible_losses(custom: Custom) -> List<Loss> {
+  claim every reason: Loss { result.has(reason) == concerns(custom, reason) }
+
   needs = custom.needs
-  if needs.first_where(it => village.fate(it) is :buried(_)) is some(thing) {
-    return :buried(thing)
+  buried = needs.map(thing => Loss.buried(thing))
+  walked = needs.map(family => Loss.walked(family))
+  apart = needs.flat_map(a => needs.map(b => Loss.too_far(a, b)))
+  left = needs.map(thing => Loss.left_behind(thing))
+  prove every a in needs {
+    buried.has(:buried(a)) and walked.has(:walked(a)) and left.has(:left_behind(a))
   }
 
-  if needs.first_where(it => village.fate(it) is :walked(_)) is some(family) {
-    return :walked(family)
+  prove every a in needs {
+    every b in needs {
+      needs.map(it => Loss.too_far(a, it)).has(:too_far(a, b)) and apart.has(:too_far(a, b))
+    }
   }
 
-  moved = needs.filter(piece => village.fate(piece) is :moved(_, _))
-  for a in moved {
-    if moved.first_where(b => not are_close(village, a, b)) is some(far) { return :too_far(a, far) }
-  }
+  buried + walked + apart + left
+}
 
-  :left_behind(try needs.first_where(piece => village.fate(piece) == :left_standing))
+// When a loss happened, if it has.
+fn month_of(village: Village, reason: Loss) -> Int? {
+  match reason {
+    :buried(thing) if village.fate(thing) is :buried(month) => month
+    :walked(family) if village.fate(family) is :walked(month) => month
+    :left_behind(thing) if village.fate(thing) == :left_standing => cart_count - 1
+    :too_far(a, b)
+      if (village.fate(a), village.fate(b)) is (:moved(_, one), :moved(_, other))
+        and not are_close(village, a, b) => max(one, other)
+    else => none
+  }
 }
 
 pub fn needing(piece: Piece) -> List<Custom> {

@@ -48,6 +48,11 @@ test "a later placement doesn't change which pieces were too far apart" {
   expect standings(book, :purple_waltz) == lapsed_for(10, :too_far(:drum, :jacaranda))
 }
 
+test "two pieces aren't too far apart until the second is set down" {
+  village = play([[(:cross, 0)], [], [(:rangels, 4)]]).village()
+  expect standing(village, :seed_blessing) == :lapsed(:buried(:crib))
+}
+
 test "a later burial isn't blamed for a walk" {
   book = play([], months: 10)
   expect standings(book, :saints_walk)
@@ -63,6 +68,20 @@ test "of two burials the earlier is blamed, or in one month the one that the cus
     == List.filled(2, Standing.in_old_village) + lapsed_for(8, :buried(:cross))
   expect standings(play([], months: 10), :seed_blessing)
     == List.filled(1, Standing.in_old_village) + lapsed_for(9, :buried(:crib))
+}
+
+test "within a month, a burial is blamed first, then a walk, a placement and what's left behind" {
+  idle = play([], months: 10).village()
+  expect idle.fate(:grindstone) == :buried(2) and idle.fate(:rangels) == :walked(2)
+  expect standing(idle, :first_tortilla) == :lapsed(:buried(:grindstone))
+
+  august = play([[], [], [], [], [], [(:bravos, 0), (:saint, 4)]], months: 10).village()
+  expect august.fate(:anselmo) == :walked(5)
+  expect standing(august, :saints_walk) == :lapsed(:walked(:anselmo))
+
+  december = play([[(:bravos, 0)], [], [], [], [], [], [], [], [], [(:galvans, 4)]]).village()
+  expect december.fate(:anvil) == :left_standing
+  expect standing(december, :anvil_salute) == :lapsed(:too_far(:bravos, :galvans))
 }
 
 test "a lapsed custom keeps its reason until it merges" {
