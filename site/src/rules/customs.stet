@@ -64,6 +64,7 @@ pub fn standing(village: Village, custom: Custom) -> Standing {
     return if has_crossed { :kept } else { :in_old_village }
   }
 
+  // A custom that's still apart at the end has had one of these losses.
   prove every a in custom.needs {
     concerns(custom, :buried(a))
       and concerns(custom, :walked(a))
