@@ -12,14 +12,32 @@ pub data Lobe { center: Point, radius: Radius, day: Int }
 
 pub data Lava { lobes: List<Lobe> }
 
-// Whether there's any lava within `paces` of a point, once `months` have gone by.
+// Whether there's any lava within `paces` of a point, once `months` have gone by. The claims use
+// this, which shares no helper or constant with the code, so that one slip can't change both.
+pub spec fn Lava.has_come_within(self, paces: Int, point: Point, months: Int) -> Bool {
+  any lobe in @lobes {
+    (across, down, reach) = (point.x - lobe.center.x, point.y - lobe.center.y, lobe.radius + paces)
+    lobe.day <= 30 * months and across * across + down * down <= reach * reach
+  }
+}
+
+pub spec fn Lava.has_reached(self, point: Point, months: Int) -> Bool {
+  @has_come_within(0, point, months)
+}
+
 pub fn Lava.is_within(self, paces: Int, point: Point, months: Int) -> Bool {
+  claim result == @has_come_within(paces, point, months)
+
   @lobes.any(
     lobe => lobe.day <= months * days_in_month and point.is_within(lobe.radius + paces, lobe.center)
   )
 }
 
-pub fn Lava.covers(self, point: Point, months: Int) -> Bool { @is_within(0, point, months) }
+pub fn Lava.covers(self, point: Point, months: Int) -> Bool {
+  claim result == @has_reached(point, months)
+
+  @is_within(0, point, months)
+}
 
 // How far it is to the nearest lava, or none if there's none yet.
 pub fn Lava.paces_from(self, point: Point, months: Int) -> Int? {

@@ -47,7 +47,11 @@ pub table Family | piece: Piece | alarm_paces: Int | heeds: List<Family>  | hut:
   fausto         | :fausto      | 0                | [:chela]             | Point(1156, 725)
 }
 
-pub fn Piece.is_family(self) -> Bool { @owner is some(family) and family.piece == self }
+pub fn Piece.is_family(self) -> Bool {
+  claim result == any family: Family { family.piece == self }
+
+  @owner is some(family) and family.piece == self
+}
 
 pub fn things() -> List<Piece> { Piece.all.filter(piece => not piece.is_family()) }
 

@@ -19,10 +19,16 @@ pub type Fate =
   | buried(month: Int)
   | left_standing
 
-pub fn Fate.is_settled(self) -> Bool { self is not (:at_home | :on_cart(_)) }
+pub fn Fate.is_settled(self) -> Bool {
+  claim result == (self is :moved(_, _) | :walked(_) | :buried(_) | :left_standing)
+
+  self is not (:at_home | :on_cart(_))
+}
 
 // The plot that a piece has, or is on its way to.
 pub fn Fate.plot(self) -> Plot? {
+  claim if self is :on_cart(plot) | :moved(plot, _) { result == plot } else { result is none }
+
   match self {
     :on_cart(plot) | :moved(plot, _) => plot
     else => none
@@ -55,7 +61,7 @@ pub type Village { pub readonly lava: Lava, pub readonly month: Int, fates: List
   }
   // Nobody and nothing is still waiting where the lava has flowed, or after the last cart.
   claim every piece: Piece {
-    if @month == cart_count or (@month > 0 and @lava.covers(piece.home, @month)) {
+    if @month == cart_count or (@month > 0 and @lava.has_reached(piece.home, @month)) {
       @fates[Int(piece)].is_settled()
     }
   }
@@ -78,7 +84,11 @@ pub fn Village.new(lava: Lava) -> Village {
 
 pub fn Village.fate(self, piece: Piece) -> Fate { @fates[Int(piece)] }
 
-pub fn Village.is_over(self) -> Bool { @month == cart_count }
+pub fn Village.is_over(self) -> Bool {
+  claim result == (@month == 10)
+
+  @month == cart_count
+}
 
 // This village has the same past as the earlier one, and whatever else has happened is dated since.
 pub spec fn Village.follows(self, earlier: Village) -> Bool {
@@ -93,6 +103,14 @@ pub spec fn Village.follows(self, earlier: Village) -> Bool {
 
 // Where a piece stands, unless it's buried. What's on the cart hasn't left yet.
 pub fn Village.position(self, piece: Piece) -> Point? {
+  // The claims on customs measure from here.
+  claim (result is none) == (@fate(piece) is :buried(_))
+  claim if @fate(piece) is :at_home | :on_cart(_) | :left_standing { result == piece.home }
+  claim if @fate(piece) is :moved(plot, _) { result == land.center(plot) }
+  claim every family: Family {
+    if family.piece == piece and @fate(piece) is :walked(_) { result == family.hut }
+  }
+
   match @fate(piece) {
     :at_home | :on_cart(_) | :left_standing => piece.home
     :moved(plot, _) => land.center(plot)
@@ -130,13 +148,8 @@ pub fn Village.alarm_paces(self, family: Family) -> Int {
 pub fn Village.agrees(self, family: Family) -> Bool {
   // Only lava that has come counts as danger, and only a family that has left sets an example.
   spec examples = family.heeds.count(other => @has_gone(other))
-  claim result == any lobe in @lava.lobes {
-    lobe.day <= @month * 30
-      and family.piece.home.is_within(
-        lobe.radius + family.alarm_paces + 100 * examples,
-        lobe.center,
-      )
-  }
+  claim result
+    == @lava.has_come_within(family.alarm_paces + 100 * examples, family.piece.home, @month)
 
   @lava.is_within(@alarm_paces(family), family.piece.home, @month)
 }
@@ -209,13 +222,15 @@ pub fn Village.send_cart(edit self) {
   // A thing at home is buried just when the lava covers it.
   claim every piece: Piece {
     if old @fate(piece) == :at_home and not piece.is_family() {
-      (@fate(piece) is :buried(_)) == @lava.covers(piece.home, @month)
+      (@fate(piece) is :buried(_)) == @lava.has_reached(piece.home, @month)
     }
   }
 
   // Nobody is turned out, and nothing is given up, while there's still time.
   claim every piece: Piece {
-    if old @fate(piece) == :at_home and not @is_over() and not @lava.covers(piece.home, @month) {
+    if old @fate(piece) == :at_home
+        and not @is_over()
+        and not @lava.has_reached(piece.home, @month) {
       @fate(piece) == :at_home
     }
   }
