@@ -44,6 +44,17 @@ spec fn Fate.month(self) -> Int? {
   }
 }
 
+// What's on the cart, for the claims, which don't take `cargo_weight`'s word for it.
+spec fn weight_on_cart(fates: [Fate]) -> Int {
+  require fates.size == Piece.all.size
+
+  Piece.all.sum(piece => burden(piece, fates[Int(piece)]))
+}
+
+spec fn burden(piece: Piece, fate: Fate) -> Int {
+  if fate is :on_cart(_) { piece.weight } else { 0 }
+}
+
 pub type Refusal = already_settled | unwilling(Family) | too_heavy | plot_taken
 
 // `month` counts the months that have gone by.
@@ -75,8 +86,13 @@ pub type Village { pub readonly lava: Lava, pub readonly month: Int, fates: List
       a == b or @fates[Int(a)].plot() is none or @fates[Int(a)].plot() != @fates[Int(b)].plot()
     }
   }
+  // The cart is never overloaded.
+  claim weight_on_cart(@fates) <= 4
+  // No method, even one that's added later, rewrites the past or changes the lava's course.
+  claim every method { @follows(old self) and @lava == old @lava }
 
 pub fn Village.new(lava: Lava) -> Village {
+  claim result.lava == lava
   claim result.month == 0 and every piece: Piece { result.fate(piece) == :at_home }
 
   Village { lava, month: 0, fates: List.filled(Piece.all.size, Fate.at_home) }
@@ -126,9 +142,23 @@ pub fn Village.holder(self, plot: Plot) -> Piece? {
   Piece.all.first_where(piece => @fate(piece).plot() == plot)
 }
 
-pub fn Village.cargo(self) -> List<Piece> { Piece.all.filter(piece => @fate(piece) is :on_cart(_)) }
+pub fn Village.cargo(self) -> List<Piece> {
+  claim every piece: Piece { result.has(piece) == (@fate(piece) is :on_cart(_)) }
 
-pub fn Village.cargo_weight(self) -> Int { @cargo().sum(piece => piece.weight) }
+  Piece.all.filter(piece => @fate(piece) is :on_cart(_))
+}
+
+pub fn Village.cargo_weight(self) -> Int {
+  claim result == weight_on_cart(@fates)
+
+  proof filter_sum(Piece.all, piece => @fate(piece) is :on_cart(_), piece => piece.weight)
+  proof sum_same(
+    Piece.all,
+    piece => if @fate(piece) is :on_cart(_) { piece.weight } else { 0 },
+    piece => burden(piece, @fates[Int(piece)]),
+  )
+  @cargo().sum(piece => piece.weight)
+}
 
 pub fn Village.moved_in(self, month: Int) -> List<Piece> {
   Piece.all.filter(piece => @fate(piece) is :moved(_, when) and when == month)
@@ -167,6 +197,15 @@ pub proof fn agreement_lasts(earlier: Village, later: Village, family: Family) {
 // How many carts will leave before the lava reaches a piece, counting this month's. It's none if
 // the piece is in no danger.
 pub fn Village.carts_left_for(self, piece: Piece) -> Int? {
+  // The countdown is to the month that the lava arrives, and "no danger" can be relied on.
+  claim if result is some(carts) {
+    1 <= carts <= 10 - @month
+      and @lava.has_reached(piece.home, @month + carts)
+      and (carts == 1 or not @lava.has_reached(piece.home, @month + carts - 1))
+  }
+
+  claim (result is none) == (@fate(piece).is_settled() or not @lava.has_reached(piece.home, 10))
+
   if @fate(piece).is_settled() { return none }
   for months in (@month + 1)..=cart_count {
     if @lava.covers(piece.home, months) { return months - @month }
@@ -189,17 +228,24 @@ pub fn Village.refusal(self, piece: Piece) -> Refusal? {
 // Puts a piece on the cart, or changes its plot if it's there already.
 pub fn Village.load(edit self, piece: Piece, plot: Plot) {
   spec is_allowed = piece.owner is not some(family) or old @agrees(family)
-  spec has_room =
-    old @fate(piece) is :on_cart(_) or old @cargo_weight() + piece.weight <= cart_capacity
+  spec has_room = old @fate(piece) is :on_cart(_) or weight_on_cart(old @fates) + piece.weight <= 4
   spec is_free = every other: Piece { other == piece or old @fate(other).plot() != plot }
   claim succeeds == (not old @fate(piece).is_settled() and is_allowed and has_room and is_free)
   claim if fails { identical(self, old self) } else { @fate(piece) == :on_cart(plot) }
   claim every other: Piece { other == piece or @fate(other) == old @fate(other) }
+  claim @month == old @month
   claim @follows(old self)
 
   if @refusal(piece) is some(reason) { fail reason }
   if @holder(plot) is some(holder) and holder != piece { fail Refusal.plot_taken }
+  spec before = @fates
   @fates[Int(piece)] = :on_cart(plot)
+  proof sum_differs_at(
+    Piece.all,
+    Int(piece),
+    it => burden(it, before[Int(it)]),
+    it => burden(it, @fates[Int(it)]),
+  )
 }
 
 // The cart crosses first, and then the lava has its month.
@@ -238,6 +284,7 @@ pub fn Village.send_cart(edit self) {
   if @is_over() { return }
   @fates = Piece.all.map(piece => @next_fate(piece))
   @month += 1
+  proof sum_bounds(Piece.all, piece => burden(piece, @fates[Int(piece)]), 0, 0)
 }
 
 fn Village.next_fate(self, piece: Piece) -> Fate {
