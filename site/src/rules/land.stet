@@ -4,6 +4,9 @@
 pub const width = 1200
 pub const height = 760
 
+// The old village and the lava are west of this line, and the river is east of it.
+pub const west_bank = 620
+
 // On the new site, this reaches just the plots that touch.
 pub const neighborly_paces = 100
 
@@ -58,6 +61,11 @@ pub fn plots() -> List<Plot> {
   all
 }
 
-pub fn center(plot: Plot) -> Point { lots[plot].center }
+pub fn center(plot: Plot) -> Point {
+  // Every plot is across the river, and north of the road that the huts are on.
+  claim result.x >= 760 and result.y <= 600
+
+  lots[plot].center
+}
 
 pub fn address(plot: Plot) -> Text { lots[plot].address }

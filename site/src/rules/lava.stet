@@ -8,7 +8,10 @@ pub const days_in_month = 30
 pub const vent = Point(280, 240)
 
 pub type Radius = Int where 0 <= it <= land.width
+
+// A lobe is on the map, and stops short of the river.
 pub data Lobe { center: Point, radius: Radius, day: Int }
+  where 0 <= center.x < land.west_bank - radius and 0 <= center.y <= land.height
 
 pub data Lava { lobes: List<Lobe> }
 
@@ -49,7 +52,12 @@ pub fn Lava.paces_from(self, point: Point, months: Int) -> Int? {
 pub type Course = plaza | orchards | bakery
 pub Course is Json
 
-pub fn Course.lava(self) -> Lava {
+// These are laid out by the compiler, so a course that reaches the river doesn't build.
+const flows: List<Lava> = Course.all.map(course => course.flow())
+
+pub fn Course.lava(self) -> Lava { flows[Int(self)] }
+
+fn Course.flow(self) -> Lava {
   var lobes = @tongues().flat_map(bends => fill_in(bends))
   lobes.sort_by(lobe => lobe.day)
   Lava { lobes }

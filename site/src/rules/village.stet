@@ -135,6 +135,22 @@ pub fn Village.position(self, piece: Piece) -> Point? {
   }
 }
 
+// Whoever has left, and whatever was carried, is out of the lava's reach for good.
+pub proof fn escape_is_final(village: Village, piece: Piece, months: Int) {
+  require village.fate(piece) is :moved(_, _) | :walked(_)
+
+  claim village.position(piece) is some(point) and not village.lava.has_reached(point, months)
+}
+
+// No month ends with a family under the lava, and after the last they're all across the river.
+pub proof fn everyone_escapes(village: Village, family: Family) {
+  require village.month > 0
+
+  claim village.position(family.piece) is some(point)
+    and not village.lava.has_reached(point, village.month)
+    and (village.month < 10 or point.x > land.west_bank)
+}
+
 // Where a piece stands, or lies buried.
 pub fn Village.site(self, piece: Piece) -> Point { @position(piece) else piece.home }
 
