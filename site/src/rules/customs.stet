@@ -2,6 +2,8 @@
 import ./pieces { Piece }
 import ./village { Village, cart_count }
 
+part proofs/customs
+
 // A custom that's lost may live on in its `blend`, which it shares with one other custom.
 pub table Custom | needs: List<Piece>                | blend: Blend {
   seed_blessing  | [:rangels, :crib, :cross]         | :honeyed_seed
@@ -37,21 +39,26 @@ pub type Loss = buried(Piece) | left_behind(Piece) | walked(Piece) | too_far(Pie
 // A custom is `parted` while the river divides it. Nobody keeps it then, but it isn't lost yet.
 pub type Standing = in_old_village | parted | kept | merged | lapsed(Loss)
 
-pub fn Standing.is_alive(self) -> Bool { self is :in_old_village | :kept }
+pub fn Standing.is_alive(self) -> Bool {
+  claim result == (self is not (:parted | :merged | :lapsed(_)))
+
+  self is :in_old_village | :kept
+}
 
 pub fn standing(village: Village, custom: Custom) -> Standing {
-  claim result.is_alive() == every a in custom.needs {
-    every b in custom.needs { within_100_paces(village, a, b) }
-  }
+  claim result.is_alive() == is_together(village, custom)
 
   // What's called kept has really crossed the river, so the lava can't take it back.
   claim if result == :kept {
     every piece in custom.needs { village.fate(piece) is :moved(_, _) }
   }
 
-  claim if result == :merged {
-    within_100_paces(village, custom.blend.family, custom.blend.thing)
-  }
+  claim (result == :in_old_village)
+    == every piece in custom.needs { village.fate(piece) is :at_home | :on_cart(_) }
+
+  // A custom is given up in the very month that it's lost, and is only parted until then.
+  claim (result is :merged | :lapsed(_)) == is_lost(village, custom)
+  claim (result == :merged) == can_merge(village, custom.blend)
 
   // No reason is given before it has happened, even in the month of the lapse.
   claim if result is :lapsed(reason) { concerns(custom, reason) and has_happened(village, reason) }
@@ -59,24 +66,51 @@ pub fn standing(village: Village, custom: Custom) -> Standing {
   // Once the bridge is closed, no custom is left undecided.
   claim if village.is_over() { result != :parted }
 
+  proof together_or_lost(village, custom)
   if are_together(village, custom.needs) {
     has_crossed = custom.needs.all(piece => village.fate(piece) is :moved(_, _))
     return if has_crossed { :kept } else { :in_old_village }
   }
 
-  // A custom that's still apart at the end has had one of these losses.
-  prove every a in custom.needs {
-    concerns(custom, :buried(a))
-      and concerns(custom, :walked(a))
-      and concerns(custom, :left_behind(a))
-  }
-
-  prove every a in custom.needs {
-    every b in custom.needs { concerns(custom, :too_far(a, b)) }
-  }
-
   cause = loss(village, custom) else return :parted
   if has_begun(village, custom.blend) { :merged } else { :lapsed(cause) }
+}
+
+// What's kept or merged stays so, and a custom that was given up can't come back to life.
+pub proof fn standing_lasts(earlier: Village, later: Village, custom: Custom) {
+  require later.follows(earlier)
+
+  claim if standing(earlier, custom) == :kept { standing(later, custom) == :kept }
+  claim if standing(earlier, custom) == :merged { standing(later, custom) == :merged }
+  claim if standing(earlier, custom) is :lapsed(_) {
+    standing(later, custom) is :lapsed(_) | :merged
+  }
+
+  prove every it: Custom {
+    if is_lost(earlier, it) { is_lost(later, it) }
+  } by {
+    loss_lasts(earlier, later, it)
+  }
+
+  proof neighbors_last(earlier, later, custom.blend.family, custom.blend.thing)
+  prove if can_merge(earlier, custom.blend) { can_merge(later, custom.blend) }
+
+  if standing(earlier, custom) == :kept {
+    prove every a in custom.needs {
+      every b in custom.needs { within_100_paces(later, a, b) }
+    } by {
+      neighbors_last(earlier, later, a, b)
+    }
+
+    prove later.fate(custom.needs[0]) is :moved(_, _)
+  }
+}
+
+// No custom is merged away from under people who still keep it, or who are waiting to.
+pub proof fn customs_merge_together(village: Village, one: Custom, other: Custom) {
+  require one.blend == other.blend
+
+  claim if standing(village, one) == :merged { standing(village, other) == :merged }
 }
 
 // While a custom stays lapsed, its reason never changes. So whatever is blamed later on had already
@@ -97,6 +131,25 @@ pub proof fn reason_lasts(earlier: Village, later: Village, custom: Custom) {
       month_of(later, reason) is not some(month) or month >= earlier.month
     }
   }
+}
+
+spec fn is_together(village: Village, custom: Custom) -> Bool {
+  every a in custom.needs {
+    every b in custom.needs { within_100_paces(village, a, b) }
+  }
+}
+
+// One of its pieces will never have a plot, or two of them have plots that are too far apart.
+spec fn is_lost(village: Village, custom: Custom) -> Bool {
+  any reason: Loss { concerns(custom, reason) and has_happened(village, reason) }
+}
+
+// Both of its customs are lost, and its family and its thing are side by side on the new site.
+spec fn can_merge(village: Village, blend: Blend) -> Bool {
+  village.fate(blend.family) is :moved(_, _)
+    and village.fate(blend.thing) is :moved(_, _)
+    and within_100_paces(village, blend.family, blend.thing)
+    and every custom: Custom { custom.blend != blend or is_lost(village, custom) }
 }
 
 spec fn has_happened(village: Village, reason: Loss) -> Bool {
@@ -125,6 +178,9 @@ spec fn within_100_paces(village: Village, a: Piece, b: Piece) -> Bool {
 
 // People only make a new custom once both of the old ones are past saving.
 pub fn has_begun(village: Village, blend: Blend) -> Bool {
+  claim result == can_merge(village, blend)
+
+  proof strangers_meet_on_the_new_site(village, blend)
   are_close(village, blend.family, blend.thing)
     and blend.parents().all(custom => loss(village, custom) is not none)
 }
@@ -141,13 +197,8 @@ fn are_together(village: Village, pieces: [Piece]) -> Bool {
 
 // What first put a custom past saving, if anything has.
 pub fn loss(village: Village, custom: Custom) -> Loss? {
-  claim if result is some(reason) {
-    concerns(custom, reason) and has_happened(village, reason)
-  } else {
-    every reason: Loss {
-      not (concerns(custom, reason) and has_happened(village, reason))
-    }
-  }
+  claim (result is not none) == is_lost(village, custom)
+  claim if result is some(reason) { concerns(custom, reason) and has_happened(village, reason) }
 
   // One that hasn't happened counts as later than any month.
   first = try possible_losses(custom).min_by(it => month_of(village, it) else cart_count)
