@@ -63,6 +63,9 @@ pub fn standing(village: Village, custom: Custom) -> Standing {
   // No reason is given before it has happened, even in the month of the lapse.
   claim if result is :lapsed(reason) { concerns(custom, reason) and has_happened(village, reason) }
 
+  // The first loss is the one that's blamed.
+  claim if result is :lapsed(reason) { is_first(village, custom, reason) }
+
   // Once the bridge is closed, no custom is left undecided.
   claim if village.is_over() { result != :parted }
 
@@ -163,6 +166,33 @@ spec fn has_happened(village: Village, reason: Loss) -> Bool {
   }
 }
 
+// No other loss came in an earlier month, or in the same month and is of a kind that's blamed
+// first.
+spec fn is_first(village: Village, custom: Custom, reason: Loss) -> Bool {
+  every other: Loss {
+    if concerns(custom, other) and has_happened(village, other) {
+      date(village, reason) < date(village, other)
+        or (date(village, reason) == date(village, other) and rank(reason) <= rank(other))
+    }
+  }
+}
+
+spec fn date(village: Village, reason: Loss) -> Int {
+  match reason {
+    :buried(piece) | :left_behind(piece) | :walked(piece) => village.fate(piece).month() else 0
+    :too_far(a, b) => max(village.fate(a).month() else 0, village.fate(b).month() else 0)
+  }
+}
+
+spec fn rank(reason: Loss) -> Int {
+  match reason {
+    :buried(_) => 1
+    :walked(_) => 2
+    :too_far(_, _) => 3
+    :left_behind(_) => 4
+  }
+}
+
 spec fn concerns(custom: Custom, reason: Loss) -> Bool {
   match reason {
     :buried(piece) | :left_behind(piece) | :walked(piece) => custom.needs.has(piece)
@@ -200,6 +230,8 @@ pub fn loss(village: Village, custom: Custom) -> Loss? {
   claim (result is not none) == is_lost(village, custom)
   claim if result is some(reason) { concerns(custom, reason) and has_happened(village, reason) }
 
+  claim if result is some(reason) { is_first(village, custom, reason) }
+
   // One that hasn't happened counts as later than any month.
   first = try possible_losses(custom).min_by(it => month_of(village, it) else cart_count)
   if month_of(village, first) is none { none } else { first }
@@ -208,6 +240,9 @@ pub fn loss(village: Village, custom: Custom) -> Loss? {
 // Of several that happen in one month, the first in this list is blamed.
 fn possible_losses(custom: Custom) -> List<Loss> {
   claim every reason: Loss { result.has(reason) == concerns(custom, reason) }
+  claim every j in 0..result.size {
+    every i in 0..j { rank(result[i]) <= rank(result[j]) }
+  }
 
   needs = custom.needs
   buried = needs.map(thing => Loss.buried(thing))
@@ -224,11 +259,18 @@ fn possible_losses(custom: Custom) -> List<Loss> {
     }
   }
 
+  prove every it in buried { rank(it) == 1 }
+  prove every it in walked { rank(it) == 2 }
+  prove every it in apart { rank(it) == 3 }
+  prove every it in left { rank(it) == 4 }
   buried + walked + apart + left
 }
 
 // When a loss happened, if it has.
 fn month_of(village: Village, reason: Loss) -> Int? {
+  claim (result is not none) == has_happened(village, reason)
+  claim if result is some(month) { month == date(village, reason) and month < 10 }
+
   match reason {
     :buried(thing) if village.fate(thing) is :buried(month) => month
     :walked(family) if village.fate(family) is :walked(month) => month

@@ -36,7 +36,7 @@ pub fn Fate.plot(self) -> Plot? {
 }
 
 // The month in which a fate was settled. Nothing is left standing until the last.
-spec fn Fate.month(self) -> Int? {
+pub spec fn Fate.month(self) -> Int? {
   match self {
     :at_home | :on_cart(_) => none
     :moved(_, month) | :walked(month) | :buried(month) => month
