@@ -44,15 +44,30 @@ fn load_all(edit village: Village, loads: [Load]) {
 pub fn Logbook.load(edit self, piece: Piece, plot: Plot) {
   var village = @village()
   village.load(piece, plot) catch _ { return }
-  @unload(piece)
-  @cart.push(Load { piece, plot })
+  @cart = manifest(village)
 }
 
-pub fn Logbook.unload(edit self, piece: Piece) { @cart.retain(load => load.piece != piece) }
+pub fn Logbook.unload(edit self, piece: Piece) {
+  @cart = manifest(@village()).filter(load => load.piece != piece)
+}
+
+// What's really on the cart. A saved cart may also list loads that the rules refuse, and those must
+// not get on once there's room.
+fn manifest(village: Village) -> List<Load> {
+  var loads = List<Load>()
+  for piece in Piece.all {
+    if village.fate(piece) is :on_cart(plot) { loads.push(Load { piece, plot }) }
+  }
+
+  loads
+}
 
 pub fn Logbook.send_cart(edit self) {
   if @trips.size < cart_count { @trips.push(replace(edit @cart, [])) }
 }
 
 // Goes back to just before the last cart left, with its load still on it.
-pub fn Logbook.take_back(edit self) { @cart = @trips.pop() else return }
+pub fn Logbook.take_back(edit self) {
+  @trips.truncate(cart_count)
+  @cart = @trips.pop() else return
+}

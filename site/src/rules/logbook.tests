@@ -1,5 +1,7 @@
+import json
 import ./customs { Custom }
 import ./games { play }
+import ./village { Fate }
 
 test "a load can be moved to another plot, or taken off" {
   var book = Logbook {}
@@ -42,5 +44,75 @@ test "in any game, a lapsed custom keeps its reason" (trips: [List<Load>; 10], c
     lapses =
       history.map(village => customs.standing(village, custom)).filter(it => it is :lapsed(_))
     for lapse in lapses { expect lapse == lapses[0] }
+  }
+}
+
+// These saves hold what the rules refuse. They could be edited by hand, or from another version.
+test "a refused load in a save doesn't push an accepted one off the cart" {
+  var book = Logbook { cart: [Load { piece: :crib, plot: 0 }, Load { piece: :cross, plot: 1 }] }
+  expect book.village().cargo() == [Piece.crib]
+  book.load(:crib, 2)
+  expect book.village().cargo() == [Piece.crib] and book.village().fate(:crib) == :on_cart(2)
+}
+
+test "a refused load in a save doesn't climb on when another is taken off" {
+  var book = Logbook { cart: [Load { piece: :bell, plot: 0 }, Load { piece: :cross, plot: 1 }] }
+  book.unload(:bell)
+  expect book.village().cargo().is_empty()
+}
+
+test "a month is taken back even if a save has more trips than there are carts" {
+  var book = Logbook { trips: List.filled(12, List<Load>()) }
+  book.trips[9] = [Load { piece: :drum, plot: 0 }]
+  book.take_back()
+  expect book.village().month == 9 and book.village().cargo() == [Piece.drum]
+}
+
+// With so few plots, two loads often want the same one.
+type Lot = Int where 0 <= it < 6
+type Step = load(Piece, Lot) | unload(Piece) | move_first(Lot) | unload_first | send | take_back
+
+fn fates(village: Village) -> List<Fate> { Piece.all.map(piece => village.fate(piece)) }
+
+test "from any save, each step does just what the player saw it do" (
+  saved: Logbook,
+  steps: List<Step>,
+) {
+  var book = copy saved
+
+  // The village as each cart of this sitting was about to leave.
+  var departures = List<Village>()
+  for step in steps {
+    var expected = book.village()
+    var unloaded: Piece? = none
+    first = expected.cargo().first() else Piece.bell
+    match step {
+      :load(_, plot) | :move_first(plot) => {
+        piece = if step is :load(chosen, _) { chosen } else { first }
+        book.load(piece, plot)
+        _ = expected.load(piece, plot) catch _ {}
+      }
+      :unload(_) | :unload_first => {
+        piece = if step is :unload(chosen) { chosen } else { first }
+        book.unload(piece)
+        if expected.fate(piece) is :on_cart(_) { unloaded = piece }
+      }
+      :send => {
+        book.send_cart()
+        if not expected.is_over() { departures.push(expected) }
+        expected.send_cart()
+      }
+      :take_back => {
+        book.take_back()
+        expect book.village().month == max(expected.month - 1, 0)
+        expected = departures.pop() else continue
+      }
+    }
+
+    // The page reloads after every step.
+    book = json.decode<Logbook>(json.encode(book))
+    expect book.village().month == expected.month
+    expect fates(book.village())
+      == Piece.all.map(it => if it == unloaded { Fate.at_home } else { expected.fate(it) })
   }
 }
