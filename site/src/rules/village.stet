@@ -55,6 +55,14 @@ spec fn burden(piece: Piece, fate: Fate) -> Int {
   if fate is :on_cart(_) { piece.weight } else { 0 }
 }
 
+// Only lava that has come counts as danger, and only a family that has left sets an example.
+spec fn is_alarmed(family: Family, lava: Lava, month: Int, fates: [Fate]) -> Bool {
+  require fates.size == Piece.all.size
+
+  examples = family.heeds.count(other => fates[Int(other.piece)] is :moved(_, _) | :walked(_))
+  lava.has_come_within(family.alarm_paces + 100 * examples, family.piece.home, month)
+}
+
 pub type Refusal = already_settled | unwilling(Family) | too_heavy | plot_taken
 
 // `month` counts the months that have gone by.
@@ -88,6 +96,12 @@ pub type Village { pub readonly lava: Lava, pub readonly month: Int, fates: List
   }
   // The cart is never overloaded.
   claim weight_on_cart(@fates) <= 4
+  // Nobody and nothing is on it against a family's will.
+  claim every piece: Piece {
+    if @fates[Int(piece)] is :on_cart(_) and piece.owner is some(family) {
+      is_alarmed(family, @lava, @month, @fates)
+    }
+  }
   // No method, even one that's added later, rewrites the past or changes the lava's course.
   claim every method { @follows(old self) and @lava == old @lava }
 
@@ -192,10 +206,7 @@ pub fn Village.alarm_paces(self, family: Family) -> Int {
 }
 
 pub fn Village.agrees(self, family: Family) -> Bool {
-  // Only lava that has come counts as danger, and only a family that has left sets an example.
-  spec examples = family.heeds.count(other => @has_gone(other))
-  claim result
-    == @lava.has_come_within(family.alarm_paces + 100 * examples, family.piece.home, @month)
+  claim result == is_alarmed(family, @lava, @month, @fates)
 
   @lava.is_within(@alarm_paces(family), family.piece.home, @month)
 }
@@ -241,12 +252,53 @@ pub fn Village.refusal(self, piece: Piece) -> Refusal? {
   none
 }
 
+pub spec fn Village.accepts(self, piece: Piece, plot: Plot) -> Bool {
+  is_allowed = piece.owner is not some(family) or is_alarmed(family, @lava, @month, @fates)
+  has_room = @fate(piece) is :on_cart(_) or weight_on_cart(@fates) + piece.weight <= 4
+  is_free = every other: Piece { other == piece or @fate(other).plot() != plot }
+  not @fate(piece).is_settled() and is_allowed and has_room and is_free
+}
+
+// This is the other village, with the same load on the cart and perhaps more.
+pub spec fn Village.adds_cargo_to(self, other: Village) -> Bool {
+  @month == other.month and @lava == other.lava and every piece: Piece {
+    @fate(piece) == other.fate(piece)
+      or (other.fate(piece) == :at_home and @fate(piece) is :on_cart(_))
+  }
+}
+
+// What went on the cart in one order can go on in any other, even if some of it is left off.
+pub proof fn cargo_fits_again(full: Village, partial: Village, piece: Piece, plot: Plot) {
+  require full.adds_cargo_to(partial) and full.fate(piece) == :on_cart(plot)
+
+  claim partial.accepts(piece, plot)
+
+  if piece.owner is some(family) {
+    count_same(
+      family.heeds,
+      other => full.fates[Int(other.piece)] is :moved(_, _) | :walked(_),
+      other => partial.fates[Int(other.piece)] is :moved(_, _) | :walked(_),
+    )
+  }
+
+  sum_differs_at(
+    Piece.all,
+    Int(piece),
+    it => burden(it, partial.fates[Int(it)]),
+    it => if it == piece { piece.weight } else { burden(it, partial.fates[Int(it)]) },
+  )
+  sum_le(
+    Piece.all,
+    it => if it == piece { piece.weight } else { burden(it, partial.fates[Int(it)]) },
+    it => burden(it, full.fates[Int(it)]),
+  )
+}
+
 // Puts a piece on the cart, or changes its plot if it's there already.
 pub fn Village.load(edit self, piece: Piece, plot: Plot) {
-  spec is_allowed = piece.owner is not some(family) or old @agrees(family)
-  spec has_room = old @fate(piece) is :on_cart(_) or weight_on_cart(old @fates) + piece.weight <= 4
-  spec is_free = every other: Piece { other == piece or old @fate(other).plot() != plot }
-  claim succeeds == (not old @fate(piece).is_settled() and is_allowed and has_room and is_free)
+  claim never panics
+  claim terminates
+  claim succeeds == (old self).accepts(piece, plot)
   claim if fails { identical(self, old self) } else { @fate(piece) == :on_cart(plot) }
   claim every other: Piece { other == piece or @fate(other) == old @fate(other) }
   claim @month == old @month
@@ -266,6 +318,8 @@ pub fn Village.load(edit self, piece: Piece, plot: Plot) {
 
 // The cart crosses first, and then the lava has its month.
 pub fn Village.send_cart(edit self) {
+  claim never panics
+  claim terminates
   claim @month == min(old @month + 1, cart_count)
   claim @follows(old self)
 
