@@ -6,20 +6,51 @@ import ./lava { Course }
 import ./pieces { Piece }
 import ./village { Village, cart_count }
 
+part proofs/logbook
+
 pub data Load { piece: Piece, plot: Plot }
 pub Load is Json
 
 pub data Logbook { course: Course = :plaza, trips: List<List<Load>> = [], cart: List<Load> = [] }
 pub Logbook is Json
 
+// The village that some trips make, if each is loaded in order and then sent.
+spec fn after_trips(course: Course, trips: [List<Load>]) -> Village {
+  claim result.month == min(trips.size, 10) and result.lava == course.lava()
+  claim result.has_empty_cart()
+
+  if trips.size == 0 { return Village(course.lava()) }
+  sent(after_loads(after_trips(course, trips[..trips.size - 1]), trips[trips.size - 1]))
+}
+
+spec fn after_loads(start: Village, loads: [Load]) -> Village {
+  claim if start.has_empty_cart() { result.adds_cargo_to(start) }
+
+  if loads.size == 0 { return start }
+  loaded(after_loads(start, loads[..loads.size - 1]), loads[loads.size - 1])
+}
+
+// Trips past the tenth count for nothing.
+spec fn Logbook.month_start(self) -> Village {
+  after_trips(@course, @trips[..min(@trips.size, 10)])
+}
+
+spec fn Logbook.today(self) -> Village { after_loads(@month_start(), @cart) }
+
 // The village at the start, and after each trip.
 pub fn Logbook.history(self) -> List<Village> {
+  claim result.size == min(@trips.size, 10) + 1
+  claim every month, village in result { village == after_trips(@course, @trips[..month]) }
+
   var village = Village(@course.lava())
   var history: List<Village> = [village]
-  for trip in @trips {
+  for done, trip in @trips {
+    invariant done <= 10 and history.size == done + 1
+    invariant village == after_trips(@course, @trips[..done])
+    invariant every month, it in history { it == after_trips(@course, @trips[..month]) }
+
     if village.is_over() { break }
-    load_all(edit village, trip)
-    village.send_cart()
+    village = sent(load_all(village, trip))
     history.push(village)
   }
 
@@ -28,16 +59,48 @@ pub fn Logbook.history(self) -> List<Village> {
 
 // The village today, with this month's cart loaded.
 pub fn Logbook.village(self) -> Village {
-  var village = @history().last() else panic("a history has at least its start")
-  load_all(edit village, @cart)
+  claim result == @today()
+
+  load_all(@history().last() else panic("a history has at least its start"), @cart)
+}
+
+fn load_all(take village: Village, loads: [Load]) -> Village {
+  claim result == after_loads(old village, loads)
+
+  for done, load in loads {
+    invariant village == after_loads(old village, loads[..done])
+
+    village = loaded(village, load)
+  }
+
   village
 }
 
 // A load that the rules refuse stays behind.
-fn load_all(edit village: Village, loads: [Load]) {
-  for load in loads {
-    village.load(load.piece, load.plot) catch _ { continue }
-  }
+fn loaded(take village: Village, load: Load) -> Village {
+  claim never panics
+  claim terminates
+
+  village.load(load.piece, load.plot) catch _ { return village }
+  village
+}
+
+fn sent(take village: Village) -> Village {
+  claim never panics
+  claim terminates
+
+  village.send_cart()
+  village
+}
+
+// However a game went, today has the past of each earlier month. So all that's proved to last, such
+// as a fate or a custom's standing, lasts in the game that the player sees.
+pub proof fn the_past_stands(book: Logbook, month: Int) {
+  require 0 <= month <= min(book.trips.size, 10)
+
+  claim book.today().follows(after_trips(book.course, book.trips[..month]))
+
+  trips_follow(book.course, book.trips[..min(book.trips.size, 10)], month)
 }
 
 // Does nothing if the rules refuse the load.

@@ -259,6 +259,10 @@ pub spec fn Village.accepts(self, piece: Piece, plot: Plot) -> Bool {
   not @fate(piece).is_settled() and is_allowed and has_room and is_free
 }
 
+pub spec fn Village.has_empty_cart(self) -> Bool {
+  every piece: Piece { @fate(piece) is not :on_cart(_) }
+}
+
 // This is the other village, with the same load on the cart and perhaps more.
 pub spec fn Village.adds_cargo_to(self, other: Village) -> Bool {
   @month == other.month and @lava == other.lava and every piece: Piece {
