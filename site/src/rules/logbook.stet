@@ -4,7 +4,7 @@ import json { Json }
 import ./land { Plot }
 import ./lava { Course }
 import ./pieces { Piece }
-import ./village { Village, cart_count }
+import ./village { Fate, Village, cart_count }
 
 part proofs/logbook
 
@@ -20,7 +20,7 @@ spec fn after_trips(course: Course, trips: [List<Load>]) -> Village {
   claim result.has_empty_cart()
 
   if trips.size == 0 { return Village(course.lava()) }
-  sent(after_loads(after_trips(course, trips[..trips.size - 1]), trips[trips.size - 1]))
+  after_loads(after_trips(course, trips[..trips.size - 1]), trips[trips.size - 1]).a_month_on()
 }
 
 spec fn after_loads(start: Village, loads: [Load]) -> Village {
@@ -50,7 +50,7 @@ pub fn Logbook.history(self) -> List<Village> {
     invariant every month, it in history { it == after_trips(@course, @trips[..month]) }
 
     if village.is_over() { break }
-    village = sent(load_all(village, trip))
+    village = load_all(village, trip).a_month_on()
     history.push(village)
   }
 
@@ -80,16 +80,17 @@ fn load_all(take village: Village, loads: [Load]) -> Village {
 fn loaded(take village: Village, load: Load) -> Village {
   claim never panics
   claim terminates
+  claim if (old village).accepts(load.piece, load.plot) {
+    result.fate(load.piece) == :on_cart(load.plot)
+  } else {
+    result == old village
+  }
+
+  claim every other: Piece {
+    other == load.piece or result.fate(other) == (old village).fate(other)
+  }
 
   village.load(load.piece, load.plot) catch _ { return village }
-  village
-}
-
-fn sent(take village: Village) -> Village {
-  claim never panics
-  claim terminates
-
-  village.send_cart()
   village
 }
 
@@ -103,20 +104,43 @@ pub proof fn the_past_stands(book: Logbook, month: Int) {
   trips_follow(book.course, book.trips[..min(book.trips.size, 10)], month)
 }
 
-// Does nothing if the rules refuse the load.
+// Does nothing if the rules refuse the load. Either way, nothing else gets on or off.
 pub fn Logbook.load(edit self, piece: Piece, plot: Plot) {
+  spec before = (old self).today()
+  claim @course == old @course and @trips == old @trips
+  claim if before.accepts(piece, plot) {
+    @today().fate(piece) == :on_cart(plot)
+  } else {
+    self == old self
+  }
+
+  claim every other: Piece { other == piece or @today().fate(other) == before.fate(other) }
+
   var village = @village()
   village.load(piece, plot) catch _ { return }
   @cart = manifest(village)
+  proof cargo_replays(@month_start(), village, @cart)
+  prove every it: Piece { @today().fate(it) == village.fate(it) }
 }
 
 pub fn Logbook.unload(edit self, piece: Piece) {
+  spec before = (old self).today()
+  claim @course == old @course and @trips == old @trips
+  claim @today().fate(piece)
+    == if before.fate(piece) is :on_cart(_) { Fate.at_home } else { before.fate(piece) }
+  claim every other: Piece { other == piece or @today().fate(other) == before.fate(other) }
+
   @cart = manifest(@village()).filter(load => load.piece != piece)
+  proof cargo_replays(@month_start(), before, @cart)
 }
 
 // What's really on the cart. A saved cart may also list loads that the rules refuse, and those must
 // not get on once there's room.
 fn manifest(village: Village) -> List<Load> {
+  claim every load: Load {
+    result.has(load) == (village.fate(load.piece) == :on_cart(load.plot))
+  }
+
   var loads = List<Load>()
   for piece in Piece.all {
     if village.fate(piece) is :on_cart(plot) { loads.push(Load { piece, plot }) }
@@ -125,12 +149,29 @@ fn manifest(village: Village) -> List<Load> {
   loads
 }
 
+// This logbook's latest trip is the one that `earlier` had on its cart.
+spec fn Logbook.is_a_month_after(self, earlier: Logbook) -> Bool {
+  earlier.trips.size < 10
+    and @course == earlier.course
+    and @trips[..min(@trips.size, 10)] == earlier.trips + [earlier.cart]
+}
+
 pub fn Logbook.send_cart(edit self) {
+  claim @today() == (old self).today().a_month_on()
+  claim if old @trips.size < 10 { @is_a_month_after(old self) } else { self == old self }
+
   if @trips.size < cart_count { @trips.push(replace(edit @cart, [])) }
 }
 
 // Goes back to just before the last cart left, with its load still on it.
 pub fn Logbook.take_back(edit self) {
+  // Loading and unloading leave the trips alone, so this holds whatever was done since.
+  claim every earlier: Logbook {
+    if (old self).is_a_month_after(earlier) { self == earlier }
+  }
+
+  claim if old @trips.is_empty() { self == old self } else { (old self).is_a_month_after(self) }
+
   @trips.truncate(cart_count)
   @cart = @trips.pop() else return
 }

@@ -361,6 +361,18 @@ pub fn Village.send_cart(edit self) {
   proof sum_bounds(Piece.all, piece => burden(piece, @fates[Int(piece)]), 0, 0)
 }
 
+// The village once this cart has gone. The warnings look ahead by it, and the logbook replays by
+// it.
+pub fn Village.a_month_on(take self) -> Village {
+  claim never panics
+  claim terminates
+  claim result.month == min(old @month + 1, 10) and result.follows(old self)
+  claim every piece: Piece { result.fate(piece).plot() == old @fate(piece).plot() }
+
+  @send_cart()
+  self
+}
+
 fn Village.next_fate(self, piece: Piece) -> Fate {
   if @fate(piece) is :on_cart(plot) { return :moved(plot, @month) }
   if @fate(piece).is_settled() { return @fate(piece) }

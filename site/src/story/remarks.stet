@@ -51,7 +51,7 @@ pub fn refusal(piece: Piece, reason: Refusal) -> Text {
 
 // What this month will cost, if the cart leaves as it is.
 pub fn warning(village: Village) -> Text {
-  next = a_month_on(village)
+  next = village.a_month_on()
   waiting = Piece.all.filter(piece => village.fate(piece) == :at_home)
   buried = waiting.filter(piece => next.fate(piece) is :buried(_))
   walkers = waiting.filter(piece => next.fate(piece) is :walked(_))
@@ -70,13 +70,8 @@ pub fn warning(village: Village) -> Text {
 
 // What this month will gain, if the cart leaves as it is.
 pub fn promise(village: Village) -> Text {
-  changes = customs.changes(village, a_month_on(village))
+  changes = customs.changes(village, village.a_month_on())
   var gains = changes.begun.map(blend => "begin {lore.of_blend(blend).title}")
   if not changes.kept.is_empty() { gains.insert(0, "save {lore.titles(changes.kept)}") }
   if gains.is_empty() { "" } else { "This will {gains.join(", and ")}." }
-}
-
-fn a_month_on(take village: Village) -> Village {
-  village.send_cart()
-  village
 }
