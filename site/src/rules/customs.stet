@@ -46,12 +46,12 @@ pub fn Standing.is_alive(self) -> Bool {
 }
 
 pub fn standing(village: Village, custom: Custom) -> Standing {
+  claim never panics
+  claim terminates
   claim result.is_alive() == is_together(village, custom)
 
   // What's called kept has really crossed the river, so the lava can't take it back.
-  claim if result == :kept {
-    every piece in custom.needs { village.fate(piece) is :moved(_, _) }
-  }
+  claim (result == :kept) == is_kept(village, custom)
 
   claim (result == :in_old_village)
     == every piece in custom.needs { village.fate(piece) is :at_home | :on_cart(_) }
@@ -142,6 +142,15 @@ spec fn is_together(village: Village, custom: Custom) -> Bool {
   }
 }
 
+spec fn is_kept(village: Village, custom: Custom) -> Bool {
+  is_together(village, custom)
+    and every piece in custom.needs { village.fate(piece) is :moved(_, _) }
+}
+
+spec fn is_lapsed(village: Village, custom: Custom) -> Bool {
+  is_lost(village, custom) and not can_merge(village, custom.blend)
+}
+
 // One of its pieces will never have a plot, or two of them have plots that are too far apart.
 spec fn is_lost(village: Village, custom: Custom) -> Bool {
   any reason: Loss { concerns(custom, reason) and has_happened(village, reason) }
@@ -216,6 +225,9 @@ pub fn has_begun(village: Village, blend: Blend) -> Bool {
 }
 
 pub fn are_close(village: Village, a: Piece, b: Piece) -> Bool {
+  claim never panics
+  claim result == within_100_paces(village, a, b)
+
   village.position(a) is some(here)
     and village.position(b) is some(there)
     and here.is_close_to(there)
@@ -287,14 +299,20 @@ pub fn needing(piece: Piece) -> List<Custom> {
 }
 
 pub fn kept(village: Village) -> List<Custom> {
+  claim every custom: Custom { result.has(custom) == is_kept(village, custom) }
+
   Custom.all.filter(custom => standing(village, custom) == :kept)
 }
 
 pub fn lapsed(village: Village) -> List<Custom> {
+  claim every custom: Custom { result.has(custom) == is_lapsed(village, custom) }
+
   Custom.all.filter(custom => standing(village, custom) is :lapsed(_))
 }
 
 pub fn blends(village: Village) -> List<Blend> {
+  claim every blend: Blend { result.has(blend) == can_merge(village, blend) }
+
   Blend.all.filter(blend => has_begun(village, blend))
 }
 
@@ -302,6 +320,19 @@ pub fn blends(village: Village) -> List<Blend> {
 pub data Changes { kept: List<Custom>, begun: List<Blend>, lapsed: List<Custom> }
 
 pub fn changes(before: Village, after: Village) -> Changes {
+  // The warnings and the chronicle leave out no news, and repeat none.
+  claim every custom: Custom {
+    result.kept.has(custom) == (is_kept(after, custom) and not is_kept(before, custom))
+  }
+
+  claim every custom: Custom {
+    result.lapsed.has(custom) == (is_lapsed(after, custom) and not is_lapsed(before, custom))
+  }
+
+  claim every blend: Blend {
+    result.begun.has(blend) == (can_merge(after, blend) and not can_merge(before, blend))
+  }
+
   Changes {
     kept: kept(after).filter(custom => standing(before, custom) != :kept),
     begun: blends(after).filter(blend => not has_begun(before, blend)),

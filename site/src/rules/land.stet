@@ -63,7 +63,7 @@ pub fn plots() -> List<Plot> {
 
 pub fn center(plot: Plot) -> Point {
   // Every plot is across the river, and north of the road that the huts are on.
-  claim result.x >= 760 and result.y <= 600
+  claim 760 <= result.x <= width and 0 <= result.y <= 600
 
   lots[plot].center
 }

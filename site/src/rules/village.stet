@@ -133,6 +133,8 @@ pub spec fn Village.follows(self, earlier: Village) -> Bool {
 
 // Where a piece stands, unless it's buried. What's on the cart hasn't left yet.
 pub fn Village.position(self, piece: Piece) -> Point? {
+  claim if result is some(point) { 0 <= point.x <= land.width and 0 <= point.y <= land.height }
+
   // The claims on customs measure from here.
   claim (result is none) == (@fate(piece) is :buried(_))
   claim if @fate(piece) is :at_home | :on_cart(_) | :left_standing { result == piece.home }
@@ -169,6 +171,8 @@ pub proof fn everyone_escapes(village: Village, family: Family) {
 pub fn Village.site(self, piece: Piece) -> Point { @position(piece) else piece.home }
 
 pub fn Village.holder(self, plot: Plot) -> Piece? {
+  claim every piece: Piece { (result == piece) == (@fate(piece).plot() == plot) }
+
   Piece.all.first_where(piece => @fate(piece).plot() == plot)
 }
 
@@ -243,6 +247,19 @@ pub fn Village.carts_left_for(self, piece: Piece) -> Int? {
 
 // Why a piece can't go on this month's cart, to whatever plot.
 pub fn Village.refusal(self, piece: Piece) -> Refusal? {
+  // The card asks for a plot just when a free one would be accepted, and gives no false reason.
+  claim every plot: Plot {
+    if @holder(plot) is none { (result is none) == @accepts(piece, plot) }
+  }
+
+  claim if result == :already_settled { @fate(piece).is_settled() }
+  claim if result is :unwilling(family) {
+    piece.owner == family and not is_alarmed(family, @lava, @month, @fates)
+  }
+
+  claim if result == :too_heavy { weight_on_cart(@fates) + piece.weight > 4 }
+  claim result != :plot_taken
+
   if @fate(piece).is_settled() { return :already_settled }
   if piece.owner is some(family) and not @agrees(family) { return :unwilling(family) }
   if @fate(piece) == :at_home and @cargo_weight() + piece.weight > cart_capacity {

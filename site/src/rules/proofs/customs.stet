@@ -42,6 +42,12 @@ proof fn together_or_lost(village: Village, custom: Custom) {
     neighbors_came_the_same_way(village, a, b)
   }
 
+  // Every custom has a family, which is never left standing, and a thing, which never walks.
+  prove any piece in custom.needs { piece.is_family() }
+  prove if is_together(village, custom) {
+    every piece in custom.needs { village.fate(piece) is :at_home | :on_cart(_) | :moved(_, _) }
+  }
+
   prove every a in custom.needs {
     concerns(custom, :buried(a))
       and concerns(custom, :walked(a))
