@@ -84,6 +84,15 @@ test "within a month, a burial is blamed first, then a walk, a placement and wha
   expect standing(december, :anvil_salute) == :lapsed(:too_far(:bravos, :galvans))
 }
 
+test "of two walks or two distances in one month, the one that the custom lists first is blamed" {
+  idle = play([], months: 10).village()
+  expect idle.fate(:galvans) == :walked(9) and idle.fate(:tapias) == :walked(9)
+  expect standing(idle, :radio_night) == :lapsed(:walked(:galvans))
+
+  april = play([[(:drum, 0), (:jacaranda, 1)], [(:bravos, 4)]]).village()
+  expect standing(april, :purple_waltz) == :lapsed(:too_far(:bravos, :drum))
+}
+
 test "a lapsed custom keeps its reason until it merges" {
   book = play([[(:rangels, 0), (:cross, 4)], [(:hives, 1)]], months: 5)
   expect standings(book, :seed_blessing)

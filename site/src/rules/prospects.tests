@@ -1,4 +1,4 @@
-import ./games { play }
+import ./games { best_game, mixed_game, play }
 
 fn good_plots(village: Village, piece: Piece) -> List<Plot> {
   land.plots().filter(plot => not helped(village, piece, plot).is_empty())
@@ -27,4 +27,68 @@ test "a blend is hinted at only while it's possible" {
   expect not can_begin(play([[(:rangels, 0), (:hives, 2)]]).village(), :honeyed_seed)
   expect not can_begin(play([[(:rangels, 0)]], months: 4).village(), :honeyed_seed)
   expect not can_begin(play([[(:rangels, 0), (:cross, 1)], [(:crib, 6)]]).village(), :honeyed_seed)
+}
+
+test "a piece on the cart is hinted at by the others' plots, and not by its own" {
+  var book = play([])
+  book.load(:drum, 0)
+  expect good_plots(book.village(), :drum).is_empty()
+  book.load(:bravos, 4)
+  expect good_plots(book.village(), :drum) == [3, 9, 10]
+}
+
+test "a blend isn't hinted at once one of its customs is kept" {
+  village = play([[(:bravos, 0), (:drum, 1)], [(:jacaranda, 6)]]).village()
+  expect village.holder(5) is none and blended(village, :long_table, 5).is_empty()
+}
+
+test "a blend is still possible while its pair waits side by side" {
+  expect can_begin(play([[(:rangels, 0), (:hives, 1)]]).village(), :honeyed_seed)
+}
+
+// This goes by the picture in games.tests, and not by paces.
+fn touch(a: Plot, b: Plot) -> Bool {
+  rows: List<List<Int>> = [
+    [0, 1, 2, 3, 4],
+    [5, 6, 7, 8, 9, 10],
+    [11, 12, -1, 13, 14],
+    [15, 16, 17, 18, 19, 20],
+    [21, 22, 23, 24, 25],
+    [26, 27, 28, 29, 30, 31],
+  ]
+  var cells = Map<Int, (Int, Int)>()
+  for row, plots in rows {
+    for i, plot in plots { cells[plot] = (row, 2 * i + 6 - plots.size) }
+  }
+
+  (one, other) = (cells.get(a) else panic("no plot"), cells.get(b) else panic("no plot"))
+  (down, across) = ((one.0 - other.0).abs(), (one.1 - other.1).abs())
+  (down, across) == (0, 2) or (down, across) == (1, 1)
+}
+
+test "two plots are close just when they touch" {
+  for a in land.plots() {
+    for b in land.plots() {
+      expect land.center(a).is_close_to(land.center(b)) == (a == b or touch(a, b))
+    }
+  }
+}
+
+test "all through a game, the star for a custom's last piece marks just the plots that save it" {
+  book = if each(true, false) { mixed_game() } else { best_game(:bakery) }
+  var stars = 0
+  for village in book.history() {
+    for custom in Custom.all {
+      [piece] = custom.needs.filter(it => village.fate(it) is not :moved(_, _)) else continue
+      for plot in land.plots() {
+        var tried = copy village
+        tried.load(piece, plot) catch _ { continue }
+        is_starred = helped(village, piece, plot).has(custom)
+        expect is_starred == (customs.standing(tried.a_month_on(), custom) == :kept)
+        if is_starred { stars += 1 }
+      }
+    }
+  }
+
+  expect stars >= 5
 }
