@@ -1,4 +1,4 @@
-import ../rules/games { mixed_game, play }
+import ../rules/games { best_game, mixed_game, play }
 import ../rules/lava { Course }
 import ../rules/logbook { Load, Logbook }
 
@@ -67,6 +67,23 @@ test "a carter who carried nothing still gets a tour" {
   village = play([], months: 10).village()
   expect stops(village)[1].title == "The empty plots"
   expect speech(village, "Who lives next door").is_empty()
+}
+
+test "the tour of the best game has no huts, and one lapse changes its last words" {
+  var book = best_game(:plaza)
+  expect speech(book.village(), "The river huts").is_empty()
+  expect speech(book.village(), "Everybody got out")[0].contains("0 lapsed. Not one custom died")
+  book.take_back()
+  book.unload(:door)
+  book.send_cart()
+  expect speech(book.village(), "Everybody got out")[0].contains("1 lapsed. Most of what we were")
+}
+
+test "each custom's stop is headed by how it ended" {
+  topics = Map.of(stops(mixed_game().village()), it => (it.title, it.topic))
+  expect topics.get("Bread Bell") == "A custom kept"
+  expect topics.get("Honeyed Seed") == "Two customs merged"
+  expect topics.get("Pear Quarrel") == "A custom lapsed"
 }
 
 test "the guide goes to the nearest sight next" {
