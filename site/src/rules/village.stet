@@ -3,6 +3,8 @@ import ./land { Plot, Point }
 import ./lava { Lava }
 import ./pieces { Family, Piece }
 
+part proofs/village
+
 // There's one cart a month, until the bridge is closed.
 pub const cart_count = 10
 pub const cart_capacity = 4
@@ -286,33 +288,6 @@ pub spec fn Village.adds_cargo_to(self, other: Village) -> Bool {
     @fate(piece) == other.fate(piece)
       or (other.fate(piece) == :at_home and @fate(piece) is :on_cart(_))
   }
-}
-
-// What went on the cart in one order can go on in any other, even if some of it is left off.
-pub proof fn cargo_fits_again(full: Village, partial: Village, piece: Piece, plot: Plot) {
-  require full.adds_cargo_to(partial) and full.fate(piece) == :on_cart(plot)
-
-  claim partial.accepts(piece, plot)
-
-  if piece.owner is some(family) {
-    count_same(
-      family.heeds,
-      other => full.fates[Int(other.piece)] is :moved(_, _) | :walked(_),
-      other => partial.fates[Int(other.piece)] is :moved(_, _) | :walked(_),
-    )
-  }
-
-  sum_differs_at(
-    Piece.all,
-    Int(piece),
-    it => burden(it, partial.fates[Int(it)]),
-    it => if it == piece { piece.weight } else { burden(it, partial.fates[Int(it)]) },
-  )
-  sum_le(
-    Piece.all,
-    it => if it == piece { piece.weight } else { burden(it, partial.fates[Int(it)]) },
-    it => burden(it, full.fates[Int(it)]),
-  )
 }
 
 // Puts a piece on the cart, or changes its plot if it's there already.
