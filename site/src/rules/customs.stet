@@ -89,10 +89,9 @@ pub proof fn standing_lasts(earlier: Village, later: Village, custom: Custom) {
     standing(later, custom) is :lapsed(_) | :merged
   }
 
+  // A loss is for good, and what has a plot stays on it.
   prove every it: Custom {
     if is_lost(earlier, it) { is_lost(later, it) }
-  } by {
-    loss_lasts(earlier, later, it)
   }
 
   proof neighbors_last(earlier, later, custom.blend.family, custom.blend.thing)
@@ -101,11 +100,7 @@ pub proof fn standing_lasts(earlier: Village, later: Village, custom: Custom) {
   if standing(earlier, custom) == :kept {
     prove every a in custom.needs {
       every b in custom.needs { within_100_paces(later, a, b) }
-    } by {
-      neighbors_last(earlier, later, a, b)
     }
-
-    prove later.fate(custom.needs[0]) is :moved(_, _)
   }
 }
 

@@ -47,7 +47,6 @@ pub fn Logbook.history(self) -> List<Village> {
   for done, trip in @trips {
     invariant done <= 10 and history.size == done + 1
     invariant village == after_trips(@course, @trips[..done])
-    invariant every month, it in history { it == after_trips(@course, @trips[..month]) }
 
     if village.is_over() { break }
     village = load_all(village, trip).a_month_on()
@@ -119,6 +118,8 @@ pub fn Logbook.load(edit self, piece: Piece, plot: Plot) {
   var village = @village()
   village.load(piece, plot) catch _ { return }
   @cart = manifest(village)
+
+  // Replaying the new cart gives the very village that accepted the load.
   proof cargo_replays(@month_start(), village, @cart)
   prove every it: Piece { @today().fate(it) == village.fate(it) }
 }

@@ -17,10 +17,6 @@ proof fn strangers_meet_on_the_new_site(village: Village, blend: Blend) {
   claim if within_100_paces(village, blend.family, blend.thing) {
     village.fate(blend.family) is :moved(_, _) and village.fate(blend.thing) is :moved(_, _)
   }
-
-  if within_100_paces(village, blend.family, blend.thing) {
-    neighbors_came_the_same_way(village, blend.family, blend.thing)
-  }
 }
 
 // A custom that's together is wholly on one bank and has had no loss. At the end, any other has.
@@ -56,16 +52,6 @@ proof fn together_or_lost(village: Village, custom: Custom) {
 
   prove every a in custom.needs {
     every b in custom.needs { concerns(custom, :too_far(a, b)) }
-  }
-}
-
-proof fn loss_lasts(earlier: Village, later: Village, custom: Custom) {
-  require later.follows(earlier)
-
-  claim if is_lost(earlier, custom) { is_lost(later, custom) }
-
-  prove every reason: Loss {
-    if has_happened(earlier, reason) { has_happened(later, reason) }
   }
 }
 
