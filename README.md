@@ -26,45 +26,75 @@ browser. You can take back a month, or begin again with the lava on one of three
 
 ## The rules
 
-The claims are in `site/src/rules/village.stet` and `customs.stet`. They hold for any course of the
-lava, for calls that return.
+The claims are in `site/src/rules`, and their longer lemmas in its `proofs/`. They hold for any
+lava that stays west of the river, and for calls that return. They measure distances and weigh the
+cart by their own arithmetic. They take the tables of pieces, families, customs and plots as given.
 
 **Everyone escapes.** A family that isn't carted walks to the river huts, when the lava reaches its
-house or the last cart has gone. It's proved that no family is ever buried or left standing, and
-that none is still at home once a month ends with lava on its house, or after the last cart. That
-the lava never reaches the huts or the new site is only tested, on all three courses.
+house or the last cart has gone. It's proved that no family is ever buried or left standing, that no
+month ends with one under the lava, and that all are across the river after the last cart. It's
+proved that the lava never reaches a hut or a plot. That rests on a limit on the lava's type, which
+the compiler checks for all three courses as it lays them out. That no house is under lava before the
+first cart is only tested.
 
 **Every thing ends up moved, left standing or buried, exactly once.** It's proved that each has one
-fate, that all are settled after the last cart, and that neither loading nor sending changes a
-settled fate. It's also proved that a load arrives at its plot, that no plot is given out twice, and
-that a thing at home is buried just when the lava covers it.
+fate, that all are settled after the last cart, and that nothing but taking back a month changes a
+settled fate. It's also proved that a load arrives at its plot, that no plot is given out twice, that
+a thing at home is buried just when the lava covers it, and that the count of carts until then is
+right.
 
-**A custom survives only while its people and things are close.** It's proved that a custom is alive
-exactly when none of its parts is buried and each is within 100 paces of the others, that a kept one
-has wholly crossed the river, and that none is still called parted at the end. Two lost customs
-merge if a certain family of one is beside a certain thing of the other. That those two are within
-100 paces is proved. That both customs have to be lost first is only tested.
+**A custom survives only while its people and things are close.** A custom is *lost* once one of its
+pieces is buried, has walked or is left standing, or two are set down more than 100 paces apart. Each
+standing is proved to be given exactly when this table says.
+
+| A custom is | When |
+|-|-|
+| in the old village | all of its pieces are at home or on the cart, and then they're within 100 paces of each other |
+| kept | all of them have been moved, to within 100 paces of each other |
+| merged | it and its partner custom are both lost, and a certain family of one has been moved to within 100 paces of a certain moved thing of the other |
+| lapsed | it's lost, and hasn't merged |
+| parted | it's none of those, which is never so at the end |
+
+It's proved that a kept or merged custom stays so, that a lapsed one can only merge, and that two
+partners merge together. A parted custom isn't lost yet, but may have no free plot or cart left that
+would save it.
 
 **A lapsed custom keeps the reason that it lapsed with,** until it merges or that month is taken
 back. If several things end it in one month, a burial is blamed first, then a walk, then two pieces
 set too far apart, and then a thing left behind. Between two of a kind, the order in which the
-custom lists its pieces decides. It's proved that the reason names the custom's own pieces, that it
-had already happened when the custom lapsed, and that no loading or sending changes it while the
-custom stays lapsed. The order within a month is only tested. So is that the list and the tour give
-the same reason, also after a reload, and that the tour shows the two pieces that were too far apart.
+custom lists its pieces decides. It's proved that the reason names the custom's own pieces, that it's
+the earliest loss, that the four kinds are blamed in that order, and that no loading or sending
+changes it while the custom stays lapsed. The order between two of a kind is only tested. So is that
+the list and the tour give the same reason, also after a reload, and that the tour shows the two
+pieces that were too far apart.
 
 **Families agree according to the visible danger and who has gone.** Each has a distance at which
 the lava alarms it, which grows by 100 paces for each family that it heeds and that has left. It's
 proved that a family agrees exactly when lava that has already come is that near, and that time and
 further departures never change its mind. It's proved that a load is accepted exactly when the piece
 is still in the old village, its owner (if it has one) agrees, it fits on the cart and its plot is
-free. The distance to the lava and the cart's weight come from helpers that the claims share with
-the code, and those are only tested.
+free, and that a reason for refusing a piece is true. It's proved that the cart never holds more than
+4, nor anything whose owner hasn't agreed. The distance that a family's card shows is only tested.
 
-**Only tested:** the hints, warnings, chronicle, ledger and tour; saving, taking back and playing in
-two tabs; and that each course has a game in which no custom lapses. Tests read back a few pixels of
-the map, for the bell, the lava and its forecast, a hut, the countdowns, a family's alarm, a hint and
-a kept custom. The rest of the drawing was checked by eye.
+**The village is the one that your choices made.** The page keeps a logbook, and replays it. These
+are proved for any logbook, even one that was edited by hand:
+
+- Replaying loads each trip in order and sends it. A load that the rules refuse stays behind, and
+  trips past the tenth count for nothing.
+- Loading puts an accepted piece on the cart, and unloading takes one off. Neither changes any other
+  piece, and a refused load changes nothing.
+- Sending the cart moves the village on by one month, and what was settled before stands.
+- Taking back a month restores the logbook as it was just before the last cart left, whatever has
+  been loaded since.
+
+The proofs stop at the logbook. That each button calls the right one of these, and that the logbook
+comes back from the browser's storage unchanged, are only tested.
+
+**Only tested:** the hints; the words of the warnings, chronicle, ledger and tour, though it's proved
+which customs are found to be newly kept, merged or lapsed; playing in two tabs; and that each course
+has a game in which no custom lapses. Tests read back a few pixels of the map, for the bell, the lava
+and its forecast, a hut, the countdowns, a family's alarm, a hint and a kept custom. The rest of the
+drawing was checked by eye.
 
 ## The code
 
