@@ -46,6 +46,26 @@ test "a blend is still possible while its pair waits side by side" {
   expect can_begin(play([[(:rangels, 0), (:hives, 1)]]).village(), :honeyed_seed)
 }
 
+test "a plot isn't good if it leaves no plot for the custom's last piece" {
+  // With the drum on 1 Pine Lane, only the beehives' plot would touch both it and the Bravos.
+  village = play([[(:bravos, 0), (:hives, 6)]]).village()
+  expect good_plots(village, :drum).is_empty()
+  expect good_plots(play([[(:bravos, 1), (:hives, 6)]]).village(), :drum) == [2, 7]
+}
+
+test "a blend isn't hinted at on a plot that would keep one of its customs" {
+  village = play([[(:drum, 0), (:jacaranda, 1)], [(:long_table, 7)]]).village()
+  expect helped(village, :bravos, 6) == [Custom.purple_waltz]
+  expect blended(village, :bravos, 6).is_empty()
+  expect blended(village, :bravos, 2) == [Blend.table_dance]
+}
+
+test "a blend isn't possible once its family has no free plot beside it" {
+  history = play([[(:bravos, 0), (:hives, 6), (:drum, 5)], [(:cross, 1)]]).history()
+  expect can_begin(history[1], :table_dance)
+  expect not can_begin(history[2], :table_dance)
+}
+
 // This goes by the picture in games.tests, and not by paces.
 fn touch(a: Plot, b: Plot) -> Bool {
   rows: List<List<Int>> = [
