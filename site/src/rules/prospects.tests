@@ -1,4 +1,6 @@
 import ./games { best_game, mixed_game, play }
+import ./land { Point }
+import ./lava { Lava, Lobe }
 
 fn good_plots(village: Village, piece: Piece) -> List<Plot> {
   land.plots().filter(plot => not helped(village, piece, plot).is_empty())
@@ -111,4 +113,83 @@ test "all through a game, the star for a custom's last piece marks just the plot
   }
 
   expect stars >= 5
+}
+
+// The tests below play each hint out by the rules. The lava is a speck by every door, so that
+// nothing is buried and every family agrees, though Don Fausto does only once Doña Chela has gone.
+fn harmless_lava() -> Lava {
+  specks = pieces.families().map(family => Point(family.home.x + 1, family.home.y))
+  Lava { lobes: specks.map(center => Lobe { center, radius: 0, day: 0 }) }
+}
+
+// Some pieces are crowded into the first three streets, around a custom's `first` piece. Any that
+// the rules refuse stay at home, and the last of them are still on the cart, unless it `is_sent`.
+type NearPlot = Int where 0 <= it < 15
+
+data Crowd { first: (Custom, NearPlot), others: [(Piece, NearPlot); 9], is_sent: Bool }
+
+fn Crowd.village(self) -> Village {
+  var village = Village(harmless_lava())
+  (custom, plot) = @first
+  var loads: List<(Piece, Plot)> = [(:chela, 20), (custom.needs[plot % 3], plot)]
+  for (piece, near) in @others { loads.push((piece, near)) }
+  for (piece, to) in loads {
+    if village.refusal(piece) == :too_heavy and village.month < 7 { village.send_cart() }
+    village.load(piece, to) catch _ { continue }
+  }
+
+  if @is_sent { village.send_cart() }
+  village
+}
+
+// The village once a piece has been carried to a plot, if the rules allow that.
+fn carried(take village: Village, piece: Piece, plot: Plot) -> Village? {
+  village.load(piece, plot) catch _ { return none }
+  village.a_month_on()
+}
+
+fn can_keep(village: Village, custom: Custom) -> Bool {
+  last = custom.needs.first_where(piece => village.fate(piece) == :at_home)
+    else return customs.standing(village, custom) == :kept
+  land.plots().any(plot => carried(village, last, plot) is some(next) and can_keep(next, custom))
+}
+
+// Whether a blend comes about if nothing more is carried.
+fn ends_with(take village: Village, blend: Blend) -> Bool {
+  while not village.is_over() { village.send_cart() }
+  customs.has_begun(village, blend)
+}
+
+test "a star marks just the plots from which its custom can be kept" (crowd: Crowd) {
+  village = crowd.village()
+  custom = crowd.first.0
+  for piece in custom.needs {
+    has_partner = custom.needs.any(it => it != piece and village.fate(it).plot() is not none)
+    for plot in land.plots().filter(it => village.holder(it) is none) {
+      next = carried(village, piece, plot) else continue
+      expect helped(village, piece, plot).has(custom) == (has_partner and can_keep(next, custom))
+    }
+  }
+}
+
+test "a diamond marks just the plots from which its blend comes about" (crowd: Crowd) {
+  village = crowd.village()
+  blend = crowd.first.0.blend
+  for piece in blend.needs() {
+    for plot in land.plots().filter(it => village.holder(it) is none) {
+      next = carried(village, piece, plot) else continue
+      expect blended(village, piece, plot).has(blend) == ends_with(next, blend)
+    }
+  }
+}
+
+test "once half of a blend has been moved, it's proposed just while it can come about" (
+  crowd: Crowd,
+) {
+  village = crowd.village().a_month_on()
+  for blend in Blend.all {
+    [last] = blend.needs().filter(piece => village.fate(piece) == :at_home) else continue
+    expect can_begin(village, blend)
+      == land.plots().any(it => carried(village, last, it) is some(next) and ends_with(next, blend))
+  }
 }
