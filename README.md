@@ -17,7 +17,8 @@ one has only been tried in Chromium. The village is invented, after the story of
 1. Choose a family or a thing on the map. Its card says when the lava will reach it, and if it can't
    go yet, what would change its family's mind.
 2. Choose a plot across the river. A star marks a plot that's beside whatever has been placed of one
-   of its customs, and a diamond one where two lost customs could merge.
+   of its customs, and leaves room for the rest. A diamond marks one where two customs would merge
+   once both were lost. Neither says that there are enough carts left.
 3. Fill the cart, which takes a weight of four, and send it. The bar first tells you what the month
    will save and what it will cost.
 
