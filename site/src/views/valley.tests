@@ -1,4 +1,4 @@
-import test_tabs { BrowserTab, css, wait }
+import test_tabs { BrowserTab, css, role, wait }
 import ../player { color, load, open_game }
 import ../rules/games { play }
 
@@ -15,6 +15,12 @@ fn has_lava(tab: BrowserTab, x: Int, y: Int) -> Bool { color(tab, x, y).b < 75 }
 fn rgb(tab: BrowserTab, x: Int, y: Int) -> Int {
   found = color(tab, x, y)
   found.r * 65536 + found.g * 256 + found.b
+}
+
+// Unlike a click, this fails if anything lies over that point.
+fn point_at_middle(tab: BrowserTab, target: Str) {
+  box = tab.bounding_box(target)
+  tab.point_at(target, box.width / 2.0, box.height / 2.0)
 }
 
 test "the bell is drawn where its fate has put it, and nowhere else" {
@@ -78,6 +84,18 @@ test "a crossing ends at once if the player picks something, or takes the month 
   tab.click("Send the cart")
   tab.click("The big drum")
   expect has_bell(tab, 799, 265)
+}
+
+test "the plot under a star's tooltip can be chosen" {
+  tab = open_game(book: play([[(:bravos, 6)]]))
+  tab.click("The big drum")
+  tab.hover("1 Pine Lane")
+  wait(1s)
+  expect tab.bounding_box(role(:tooltip)).overlaps(tab.bounding_box("1 Spring Street"))
+  point_at_middle(tab, "1 Spring Street")
+  tab.pointer_down()
+  tab.pointer_up()
+  expect tab.is_visible("1 Spring Street: the big drum")
 }
 
 test "the page fits a phone" {
