@@ -35,6 +35,9 @@ svg.portrait { flex: none; width: var(--portrait, 3.2rem); height: auto; }
 /* The zoom buttons go in the sky, where they hide nothing. */
 .frame .zoomable-buttons { inset: 0.5rem 0.5rem auto auto; }
 
+/* A plot's tooltip lies over the plots below it, which still have to take a click. */
+.tip { pointer-events: none; }
+
 .notebook .ledger :is(th, td) { padding: 0.35rem 0.4rem; background: var(--paper); font-size: 0.9rem; line-height: 1.2; }
 .notebook .ledger td { white-space: normal; }
 .notebook .ledger th:last-child { text-align: start; }
