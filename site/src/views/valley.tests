@@ -24,6 +24,13 @@ fn point_at_middle(tab: BrowserTab, target: Str) {
   tab.point_at(target, box.width / 2.0, box.height / 2.0)
 }
 
+// Whether the middle of a target is inside the map's frame.
+fn is_in_view(tab: BrowserTab, target: Str) -> Bool {
+  (box, frame) = (tab.bounding_box(target), tab.bounding_box(css(".frame")))
+  (x, y) = (box.x + box.width / 2.0 - frame.x, box.y + box.height / 2.0 - frame.y)
+  0.0 < x < frame.width and 0.0 < y < frame.height
+}
+
 test "the bell is drawn where its fate has put it, and nowhere else" {
   tab = open_game(book: play([], months: 3))
   expect has_bell(tab, 270, 492) and not has_bell(tab, 799, 265)
@@ -121,6 +128,16 @@ test "no tooltip keeps the pointer from any plot, in a window of any width" {
   }
 
   expect covered >= 5
+}
+
+test "in a narrow window, Tab shows the piece that it goes to after another is picked" {
+  tab = open_game()
+  tab.resize(580, 800)
+  tab.reload()
+  tab.focus("The bell")
+  tab.press("enter")
+  tab.press("tab")
+  expect tab.is_focused("The wooden saint") and is_in_view(tab, "The wooden saint")
 }
 
 test "the page fits a phone" {
