@@ -140,6 +140,33 @@ test "in a narrow window, Tab shows the piece that it goes to after another is p
   expect tab.is_focused("The wooden saint") and is_in_view(tab, "The wooden saint")
 }
 
+test "Tab shows all 25 pieces and 32 plots, and Enter loads one, however the map is zoomed" {
+  set_time_limit(120s)
+  tab = open_game()
+  (width, zooms) = each((580, 0), (1280, 2))
+  tab.resize(width, 800)
+  tab.reload()
+  for _ in 0..zooms { tab.click("Zoom in") }
+  tab.focus("The valley")
+  for i in 0..25 + 32 {
+    tab.press("tab")
+    expect is_in_view(tab, css(".target:focus"))
+    if i == 0 or i == 56 { tab.press("enter") }
+  }
+
+  tab.press("shift+tab")
+  expect tab.is_focused("5 Low Street") and is_in_view(tab, "5 Low Street")
+  expect tab.is_visible("6 Low Street: the Rangels")
+}
+
+test "a click doesn't move the map from under the mouse" {
+  tab = open_game()
+  tab.click("Zoom in")
+  before = tab.bounding_box("The bench")
+  tab.click("The bench")
+  expect tab.texts(css(".about h2")) == ["The bench"] and tab.bounding_box("The bench") == before
+}
+
 test "the page fits a phone" {
   tab = open_game()
   tab.resize(360, 740)
