@@ -24,9 +24,16 @@ live phone_view = if game.trip < 1.0 or game.village.is_over() {
   Zoom(scale: 2.0, x: 0.27, y: 0.59)
 }
 
-pub view Valley() {
-  var shown = Zoom()
+var shown = Zoom()
 
+// The map follows the keyboard. A click gives the focus too, but mustn't move the map.
+fn follow_focus(at: Point) {
+  if Window.find(".target:focus-visible", "class").is_empty() { return }
+  (x, y) = (F64(at.x) / F64(land.width), F64(at.y) / F64(land.height))
+  @shown = Zoom(scale: @shown.scale, x: x, y: y)
+}
+
+pub view Valley() {
   task follow_the_player {
     restart on @phone_view
 
@@ -99,6 +106,7 @@ view Target(at: Point, ...button) {
     class="plain target"
     style.left="{left}%"
     style.top="{top}%"
+    on.focus={follow_focus(at)}
     on.pointerdown={if not event.touch { event.stop_propagation() }}
     on.dblclick={event.stop_propagation()}
     ...
