@@ -1,3 +1,4 @@
+import json
 import test_tabs { css, open_tab, role }
 import ./player { load, open_game, text }
 import ./rules/games { play }
@@ -115,6 +116,14 @@ test "an answer about one cart doesn't send the next, which another tab has got 
   load(other, "The bell", "1 High Street")
   other.click("Send the cart")
   tab.click("Send it empty")
+  expect text(tab, ".date") == "April 1943 · cart 2 of 10"
+}
+
+test "a tab that hasn't heard that its cart has gone doesn't send the next one empty" {
+  tab = open_game()
+  load(tab, "The bell", "1 High Street")
+  tab.store(:local, "logbook", json.encode(play([[(:bell, 0)]])), is_heard: false)
+  tab.click("Send the cart")
   expect text(tab, ".date") == "April 1943 · cart 2 of 10"
 }
 

@@ -1,6 +1,7 @@
+import json
 import test_tabs { css, open_tab, wait }
 import ../player { color, load, open_game, text }
-import ../rules/games { mixed_game, play }
+import ../rules/games { best_game, mixed_game, play }
 
 with test_tabs
 
@@ -67,4 +68,12 @@ test "the tour stops if another tab takes its ending back, and doesn't return by
   tab.click("Send the cart")
   tab.click("Send it empty")
   expect text(tab, ".date") == "New Year, 1944"
+}
+
+test "the tour stops if the tab wakes up to find another ending" {
+  tab = open_game(book: mixed_game())
+  tab.click("Fifty years later")
+  tab.click("Everybody got out")
+  tab.store(:local, "logbook", json.encode(best_game(:plaza)))
+  expect text(tab, ".date, .progress") == "New Year, 1944"
 }
