@@ -127,6 +127,19 @@ test "a tab that hasn't heard that its cart has gone doesn't send the next one e
   expect text(tab, ".date") == "April 1943 · cart 2 of 10"
 }
 
+test "no move is made in a game that the player hasn't seen, and the tab catches up" {
+  set_time_limit(120s)
+  tab = open_game(book: play([[(:bell, 0)]]))
+  load(tab, "The big drum", "2 Ox Lane")
+  tab.click("The beehives")
+  var newer = play([[(:bell, 0)], [(:cross, 1)]])
+  newer.load(:drum, 2)
+  tab.store(:local, "logbook", json.encode(newer), is_heard: false)
+  tab.click(each("3 Ox Lane", "Unload the big drum", "Send the cart", "Take back a month"))
+  expect tab.stored(:local, "logbook") == json.encode(newer)
+  expect text(tab, ".date") == "May 1943 · cart 3 of 10"
+}
+
 test "the page survives random clicking" {
   set_time_limit(120s)
   open_game(book: play([[(:bell, 0)]], months: each(1, 9))).run_random_steps(40)

@@ -77,3 +77,13 @@ test "the tour stops if the tab wakes up to find another ending" {
   tab.store(:local, "logbook", json.encode(best_game(:plaza)))
   expect text(tab, ".date, .progress") == "New Year, 1944"
 }
+
+test "a tour is of one village, and goes on only while the save makes that one" {
+  set_time_limit(120s)
+  tab = open_game(book: mixed_game())
+  tab.click("Fifty years later")
+  tab.click("Walk on")
+  book = each(mixed_game(), play([], months: 10), play([], months: 9), best_game(:bakery))
+  tab.store(:local, "logbook", json.encode(book) + " ")
+  expect text(tab, ".progress") == if book == mixed_game() { "Stop 2 of 18" } else { "" }
+}
