@@ -33,6 +33,16 @@ fn finish_trip() {
   @trip = 1.0
 }
 
+// Makes a move in the logbook that the player has `seen`. If another tab has played on since, this
+// one only catches up, and the answer is false.
+fn record(seen: Logbook, move: pure fn(edit Logbook)) -> Bool {
+  @saved.change(newest => {
+    if newest != seen { return false }
+    move(edit newest)
+    true
+  })
+}
+
 pub fn pick(piece: Piece) {
   finish_trip()
   @picked = piece
@@ -47,31 +57,28 @@ pub fn choose_plot(plot: Plot) {
     return toasts.show(remarks.refusal(piece, refusal))
   }
 
-  @saved.change(it => it.load(piece, plot))
-  put_down()
+  if record(@saved.value, it => it.load(piece, plot)) { put_down() }
 }
 
-pub fn unload(piece: Piece) { @saved.change(it => it.unload(piece)) }
+pub fn unload(piece: Piece) { _ = record(@saved.value, it => it.unload(piece)) }
 
 pub action send_cart() {
   skip if running
 
+  seen = @saved.value
   if @village.cargo().is_empty() {
-    asked_about = @saved.value
     detail = "The month will pass, and the lava won't wait."
     is_sure = await dialog.confirm("Send the cart empty?", detail: detail, accept: "Send it empty")
-
-    // Another tab may have played on while the question was open.
-    if not is_sure or @saved.value != asked_about { return }
+    if not is_sure { return }
   }
 
-  @saved.change(it => it.send_cart())
+  if not record(seen, it => it.send_cart()) { return }
   put_down()
   show_trip()
 }
 
 pub fn take_back() {
-  @saved.change(it => it.take_back())
+  _ = record(@saved.value, it => it.take_back())
   put_down()
   finish_trip()
 }

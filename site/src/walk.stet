@@ -48,9 +48,9 @@ pub fn begin() {
 
 pub fn leave() { @is_on = false }
 
-// The ending may be taken back, or the game begun again, in this tab or another.
+// The ending may be taken back or replaced, or the game begun again, in this tab or another.
 task leave_with_the_ending {
-  run while not game.village.is_over()
+  restart on game.village
 
   leave()
 }
