@@ -109,6 +109,16 @@ test "the game goes on with a damaged save, or with no room to save" {
   expect text(tab, ".date") == "April 1943 · cart 2 of 10"
 }
 
+const unreadable = "Your saved game couldn't be read, so this is a new one."
+
+test "a save with a plot that doesn't exist isn't dropped without a word" {
+  tab = open_game()
+  saved = `{"trips":[[{"piece":"bell","plot":9}],[{"piece":"drum","plot":32}]]}`
+  tab.store(:local, "logbook", saved)
+  tab.reload()
+  expect text(tab, ".date") == "March 1943 · cart 1 of 10" and tab.is_visible(unreadable)
+}
+
 test "an answer about one cart doesn't send the next, which another tab has got to" {
   tab = open_game()
   tab.click("Send the cart")
