@@ -119,6 +119,24 @@ test "a save with a plot that doesn't exist isn't dropped without a word" {
   expect text(tab, ".date") == "March 1943 · cart 1 of 10" and tab.is_visible(unreadable)
 }
 
+test "any save is either played on, or reported and set aside" {
+  set_time_limit(120s)
+  (saved, is_readable) = each(
+    (`{"trips":[[{"piece":"bell","plot":9}]]}`, true),
+    (`{"trips":[[{"piece":"bell","plot":9}]`, false),
+    (`{"trips":[[{"piece":"piano","plot":9}]]}`, false),
+    (`{"course":"north","trips":[[]]}`, false),
+  )
+  tab = open_game()
+  tab.store(:local, "logbook", saved)
+  if each(true, false) { tab.reload() }
+  expect text(tab, ".date").starts_with("April") == is_readable
+  expect tab.is_visible(unreadable) == not is_readable
+  load(tab, "The big drum", "1 High Street")
+  expect tab.is_visible("Unload the big drum")
+  expect tab.stored(:local, "logbook.unread") == if is_readable { none } else { some(saved) }
+}
+
 test "an answer about one cart doesn't send the next, which another tab has got to" {
   tab = open_game()
   tab.click("Send the cart")
