@@ -12,6 +12,14 @@ import ./story/remarks
 
 live saved = storage.slot("logbook", Logbook {}, on.outside_change: finish_trip())
 
+// The slot keeps the text that it couldn't read, under "logbook.unread", when it's next saved.
+task report_unreadable_save {
+  run while @saved.is_unreadable
+
+  notice = "Your saved game couldn't be read, so this is a new one."
+  toasts.show(notice, kind: :warning, duration: 0s)
+}
+
 pub live course = @saved.value.course
 pub live village = @saved.value.village()
 pub live entries = chronicle.entries(@saved.value.history())
