@@ -2,6 +2,8 @@ import json
 import test_tabs { css, open_tab, wait }
 import ../player { color, load, open_game, text }
 import ../rules/games { best_game, mixed_game, play }
+import ../rules/land { Plot }
+import ../rules/pieces { Piece }
 
 with test_tabs
 
@@ -86,4 +88,22 @@ test "a tour is of one village, and goes on only while the save makes that one" 
   book = each(mixed_game(), play([], months: 10), play([], months: 9), best_game(:bakery))
   tab.store(:local, "logbook", json.encode(book) + " ")
   expect text(tab, ".progress") == if book == mixed_game() { "Stop 2 of 18" } else { "" }
+}
+
+test "the top of the church is in the picture when the guide points it out" {
+  trips: List<List<(Piece, Plot)>> = [
+    [(:crib, 0), (:grindstone, 1)],
+    [(:cross, 2), (:rangels, 3)],
+    [(:bell, 4)],
+    [(:oven, 5), (:hives, 9)],
+    [(:long_table, 6)],
+  ]
+  tab = open_game(book: play(trips, months: 10, course: :bakery))
+  tab.click("Fifty years later")
+  tab.click("Under the lava")
+  expect text(tab, ".speech p").contains("That's the top of the church")
+
+  // All that's buried is far to the south, and this is the tower's red dome.
+  dome = color(tab, 478, 163)
+  expect dome.r > 160 and dome.r > dome.g + 50
 }
