@@ -4,6 +4,7 @@ import ./motion
 import ./paint/brush { spot }
 import ./paint/camera
 import ./paint/postcard { Postcard }
+import ./rules/village { Village }
 import ./story/tour { Stop }
 
 pub var is_on = false
@@ -20,15 +21,15 @@ pub live stops: List<Stop> = if @is_on and game.village.is_over() {
 }
 
 pub live stop: Stop? = @stops.get(@position)
-pub live postcard: Postcard? = @stop.map(it => on_the_way(view_of(it)))
+pub live postcard: Postcard? = @stop.map(it => on_the_way(view_of(game.village, it)))
 
-fn view_of(sight: Stop) -> Postcard {
-  points = sight.pieces.map(piece => game.village.site(piece))
+fn view_of(village: Village, sight: Stop) -> Postcard {
+  points = sight.pieces.map(piece => village.site(piece))
 
   // The guide stands beside the leftmost piece, where she hides nothing.
   guide = points.min_by(it => it.x).map(it => spot(it).plus(-39.0, 20.0))
     else spot(sight.at).plus(0.0, 14.0)
-  Postcard { village: game.village, camera: camera.framing(points), guide, shown: sight.pieces }
+  Postcard { village, camera: camera.framing(points), guide, shown: sight.pieces }
 }
 
 fn on_the_way(to: Postcard) -> Postcard {
