@@ -29,7 +29,7 @@ fn view_of(village: Village, sight: Stop) -> Postcard {
   // The guide stands beside the leftmost piece, where she hides nothing.
   guide = points.min_by(it => it.x).map(it => spot(it).plus(-39.0, 20.0))
     else spot(sight.at).plus(0.0, 14.0)
-  Postcard { village, camera: camera.framing(points), guide, shown: sight.pieces }
+  Postcard { village, camera: camera.framing(points + sight.landmarks), guide, shown: sight.pieces }
 }
 
 fn on_the_way(to: Postcard) -> Postcard {

@@ -1,6 +1,6 @@
 // Both villages, with every piece where its fate has put it.
 import browser
-import ../rules/land { Point }
+import ../rules/land { Point, church }
 import ../rules/pieces { Piece }
 import ../rules/village { Village }
 import ../story/names
@@ -8,7 +8,6 @@ import ./brush { Pen, Spot, glow, ink, mix, oval, paint_shapes, share_of, spot, 
 import ./figures { Shape }
 import ./journey
 
-const church = Point(322, 424)
 const riding_scale = 0.7
 
 // A figure's feet are a little below the point that the rules measure from.

@@ -31,6 +31,7 @@ pub fn Point.paces_to(self, other: Point) -> Int {
 // A place on the new site, with room for one family or one thing.
 pub type Plot = Int where 0 <= it < plot_count
 
+pub const church = Point(322, 424)
 pub const spring = Point(955, 397)
 
 type Lot { center: Point, address: Text }

@@ -7,8 +7,16 @@ import ./lore
 import ./memories
 import ./names { capitalized, list }
 
-// The guide points out `pieces` from `at`. A stop with none looks over the whole valley.
-pub data Stop { topic: Text, title: Text, speech: List<Text>, pieces: List<Piece> = [], at: Point }
+// The guide points out `pieces` and `landmarks` from `at`. A stop with none looks over the whole
+// valley.
+pub data Stop {
+  topic: Text,
+  title: Text,
+  speech: List<Text>,
+  pieces: List<Piece> = [],
+  landmarks: List<Point> = [],
+  at: Point,
+}
 
 const bridge = Point(660, 584)
 const steps = Point(955, 650)
@@ -195,7 +203,8 @@ fn buried(village: Village) -> List<Stop> {
     "Careful, it's sharp. That's the top of the church, and somewhere under our feet we have {list(things)}.",
     "The carter used to come up here with a thermos, and could stand over any spot that you named.",
   ]
-  [stop(village, "The old village", "Under the lava", things, speech)]
+  sight = stop(village, "The old village", "Under the lava", things, speech)
+  [Stop { ..sight, landmarks: [land.church] }]
 }
 
 fn farewell(village: Village) -> Stop {
