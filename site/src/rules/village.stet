@@ -65,6 +65,20 @@ spec fn is_alarmed(family: Family, lava: Lava, month: Int, fates: [Fate]) -> Boo
   lava.has_come_within(family.alarm_paces + 100 * examples, family.piece.home, month)
 }
 
+// The lava settles a fate in the very month that it reaches the home, and the last cart settles the
+// rest.
+spec fn is_due(fate: Fate, lava: Lava, home: Point) -> Bool {
+  match fate {
+    :at_home | :on_cart(_) => true
+    :moved(_, month) => month == 0 or not lava.has_reached(home, month)
+    :buried(month) =>
+      lava.has_reached(home, month + 1) and (month == 0 or not lava.has_reached(home, month))
+    :walked(month) => (month == 9 or lava.has_reached(home, month + 1))
+      and (month == 0 or not lava.has_reached(home, month))
+    :left_standing => not lava.has_reached(home, 10)
+  }
+}
+
 pub type Refusal = already_settled | unwilling(Family) | too_heavy | plot_taken
 
 // `month` counts the months that have gone by.
@@ -90,6 +104,8 @@ pub type Village { pub readonly lava: Lava, pub readonly month: Int, fates: List
   claim every piece: Piece {
     if @fates[Int(piece)].month() is some(month) { 0 <= month < @month }
   }
+  // Nothing is buried, and nobody walks, before the lava has come or the last cart has gone.
+  claim every piece: Piece { is_due(@fates[Int(piece)], @lava, piece.home) }
   // No plot is given out twice.
   claim every a: Piece {
     every b: Piece {
