@@ -12,6 +12,18 @@ one has only been tried in Chromium. The village is invented, after the story of
     stet prove          # proves the claims
     stet test           # runs the tests, some of them in Chromium
 
+## Open questions
+
+- **Should a custom lapse as soon as no plot could save it?** Today it stays parted, with no warning,
+  until one of its pieces is lost, and that loss is blamed. Put the Bravos at 1 High Street and the
+  beehives at 2 Pine Lane in March, and Purple Waltz can't be kept. It lapses in December, because
+  "the jacaranda went under the lava". Lapsing in March would need a fifth kind of reason, and would
+  change the reasons and the months of merges in saved games.
+- **Should "Take back a month" ask first, or have a redo?** Today it drops whatever is on this
+  month's cart at once, so a second press loses the load that the first brought back.
+- **Should the bar count more as a cost?** Today a custom that's lost and merges in one month is
+  given only as a gain, and the last cart's warning doesn't list what will be left standing.
+
 ## How to play
 
 1. Choose a family or a thing on the map. Its card says when the lava will reach it, and if it can't
@@ -22,8 +34,11 @@ one has only been tried in Chromium. The village is invented, after the story of
 3. Fill the cart, which takes a weight of four, and send it. The bar first tells you what the month
    will save and what it will cost.
 
-Tab and Enter reach everything on the map, and Escape puts a piece down. The game is saved in the
-browser. You can take back a month, or begin again with the lava on one of three courses.
+Tab and Enter reach everything on the map, which moves to follow Tab when it's zoomed in. Escape puts
+a piece down. You can take back a month, or begin again with the lava on one of three courses.
+
+The game is saved in the browser, and shared by its tabs. A move in a tab that has fallen behind only
+brings that tab up to date. If a save can't be read, the page says so and starts a new game.
 
 ## The rules
 
@@ -41,8 +56,8 @@ first cart is only tested.
 **Every thing ends up moved, left standing or buried, exactly once.** It's proved that each has one
 fate, that all are settled after the last cart, and that nothing but taking back a month changes a
 settled fate. It's also proved that a load arrives at its plot, that no plot is given out twice, that
-a thing at home is buried just when the lava covers it, and that the count of carts until then is
-right.
+a thing at home is buried just when the lava covers it, that nobody walks before the lava or the last
+cart makes them, and that the count of carts until the lava is right.
 
 **A custom survives only while its people and things are close.** A custom is *lost* once one of its
 pieces is buried, has walked or is left standing, or two are set down more than 100 paces apart. Each
@@ -58,7 +73,7 @@ standing is proved to be given exactly when this table says.
 
 It's proved that a kept or merged custom stays so, that a lapsed one can only merge, and that two
 partners merge together. A parted custom isn't lost yet, but may have no free plot or cart left that
-would save it.
+would save it, as the first open question says.
 
 **A lapsed custom keeps the reason that it lapsed with,** until it merges or that month is taken
 back. If several things end it in one month, a burial is blamed first, then a walk, then two pieces
@@ -91,11 +106,12 @@ are proved for any logbook, even one that was edited by hand:
 The proofs stop at the logbook. That each button calls the right one of these, and that the logbook
 comes back from the browser's storage unchanged, are only tested.
 
-**Only tested:** the hints; the words of the warnings, chronicle, ledger and tour, though it's proved
-which customs are found to be newly kept, merged or lapsed; playing in two tabs; and that each course
-has a game in which no custom lapses. Tests read back a few pixels of the map, for the bell, the lava
-and its forecast, a hut, the countdowns, a family's alarm, a hint and a kept custom. The rest of the
-drawing was checked by eye.
+**Only tested:** the hints, which the tests play out by the rules; the words of the warnings,
+chronicle, ledger and tour, though it's proved which customs are found to be newly kept, merged or
+lapsed; playing by keyboard, or in two tabs; that the tour's picture has all that the guide points
+out; and that each course has a game in which no custom lapses. Tests read back a few pixels of the
+map, for the bell, the church, the lava and its forecast, a hut, the countdowns, a family's alarm, a
+hint and a kept custom. The rest of the drawing was checked by eye.
 
 ## The code
 
