@@ -12,18 +12,6 @@ one has only been tried in Chromium. The village is invented, after the story of
     stet prove          # proves the claims
     stet test           # runs the tests, some of them in Chromium
 
-## Open questions
-
-- **Should a custom lapse as soon as no plot could save it?** Today it stays parted, with no warning,
-  until one of its pieces is lost, and that loss is blamed. Put the Bravos at 1 High Street and the
-  beehives at 2 Pine Lane in March, and Purple Waltz can't be kept. It lapses in December, because
-  "the jacaranda went under the lava". Lapsing in March would need a fifth kind of reason, and would
-  change the reasons and the months of merges in saved games.
-- **Should "Take back a month" ask first, or have a redo?** Today it drops whatever is on this
-  month's cart at once, so a second press loses the load that the first brought back.
-- **Should the bar count more as a cost?** Today a custom that's lost and merges in one month is
-  given only as a gain, and the last cart's warning doesn't list what will be left standing.
-
 ## How to play
 
 1. Choose a family or a thing on the map. Its card says when the lava will reach it, and if it can't
@@ -72,8 +60,22 @@ standing is proved to be given exactly when this table says.
 | parted | it's none of those, which is never so at the end |
 
 It's proved that a kept or merged custom stays so, that a lapsed one can only merge, and that two
-partners merge together. A parted custom isn't lost yet, but may have no free plot or cart left that
-would save it, as the first open question says.
+partners merge together.
+
+**A custom with no room says so, and doesn't lapse early.** It has *no room* when it isn't lost, and
+no way of giving free plots to its unmoved pieces would keep it. Only plots count, and not the carts
+left, the lava or who has agreed, and each custom is judged by itself. In the list it keeps its
+label, and gains the line "No plots are left that would keep it." The list goes by the carts that
+have been sent, so loading doesn't change it. The line goes when the custom is lost, or when the
+month that brought it is taken back.
+
+**The bar names every cost of a cart before it's sent, and no others.** After saying if it's the last
+cart, it names the burials, the walks, the things left standing, the customs that will lapse, those
+that will be lost and merge at once, and those that have room now and will have none. A custom that
+had already lapsed isn't named again when it merges.
+
+**Taking back a month asks first if anything is on the cart,** since that load is dropped. No, or
+Escape, changes nothing. With an empty cart it doesn't ask, and there's no redo.
 
 **A lapsed custom keeps the reason that it lapsed with,** until it merges or that month is taken
 back. If several things end it in one month, a burial is blamed first, then a walk, then two pieces
