@@ -147,7 +147,7 @@ spec fn is_lapsed(village: Village, custom: Custom) -> Bool {
 }
 
 // One of its pieces will never have a plot, or two of them have plots that are too far apart.
-spec fn is_lost(village: Village, custom: Custom) -> Bool {
+pub spec fn is_lost(village: Village, custom: Custom) -> Bool {
   any reason: Loss { concerns(custom, reason) and has_happened(village, reason) }
 }
 

@@ -11,6 +11,26 @@ import ./lava { Course }
 import ./logbook { Load, Logbook }
 import ./pieces { Piece }
 
+// This goes by the picture above, and not by paces.
+pub fn touch(a: Plot, b: Plot) -> Bool {
+  rows: List<List<Int>> = [
+    [0, 1, 2, 3, 4],
+    [5, 6, 7, 8, 9, 10],
+    [11, 12, -1, 13, 14],
+    [15, 16, 17, 18, 19, 20],
+    [21, 22, 23, 24, 25],
+    [26, 27, 28, 29, 30, 31],
+  ]
+  var cells = Map<Int, (Int, Int)>()
+  for row, plots in rows {
+    for i, plot in plots { cells[plot] = (row, 2 * i + 6 - plots.size) }
+  }
+
+  (one, other) = (cells.get(a) else panic("no plot"), cells.get(b) else panic("no plot"))
+  (down, across) = ((one.0 - other.0).abs(), (one.1 - other.1).abs())
+  (down, across) == (0, 2) or (down, across) == (1, 1)
+}
+
 // Sends each trip, and then empty carts until `months` have gone by. No load may be refused.
 pub fn play(trips: List<List<(Piece, Plot)>>, months: Int = 0, course: Course = :plaza) -> Logbook {
   var book = Logbook { course }

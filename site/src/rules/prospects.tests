@@ -1,4 +1,4 @@
-import ./games { best_game, mixed_game, play }
+import ./games { best_game, mixed_game, play, touch }
 import ./land { Point }
 import ./lava { Lava, Lobe }
 
@@ -66,26 +66,6 @@ test "a blend isn't possible once its family has no free plot beside it" {
   history = play([[(:bravos, 0), (:hives, 6), (:drum, 5)], [(:cross, 1)]]).history()
   expect can_begin(history[1], :table_dance)
   expect not can_begin(history[2], :table_dance)
-}
-
-// This goes by the picture in games.tests, and not by paces.
-fn touch(a: Plot, b: Plot) -> Bool {
-  rows: List<List<Int>> = [
-    [0, 1, 2, 3, 4],
-    [5, 6, 7, 8, 9, 10],
-    [11, 12, -1, 13, 14],
-    [15, 16, 17, 18, 19, 20],
-    [21, 22, 23, 24, 25],
-    [26, 27, 28, 29, 30, 31],
-  ]
-  var cells = Map<Int, (Int, Int)>()
-  for row, plots in rows {
-    for i, plot in plots { cells[plot] = (row, 2 * i + 6 - plots.size) }
-  }
-
-  (one, other) = (cells.get(a) else panic("no plot"), cells.get(b) else panic("no plot"))
-  (down, across) = ((one.0 - other.0).abs(), (one.1 - other.1).abs())
-  (down, across) == (0, 2) or (down, across) == (1, 1)
 }
 
 test "two plots are close just when they touch" {

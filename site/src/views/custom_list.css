@@ -4,7 +4,7 @@ li + li { border-top: 1px solid #e3d3b0; }
 header { display: flex; align-items: center; gap: 0.35rem; }
 h3 { flex: 1; margin: 0; font-size: 1.02rem; }
 p { margin: 0; font-size: 0.92rem; line-height: 1.25; }
-.cause { color: var(--lava); }
+.cause, .no-room { color: var(--lava); }
 .heir { color: var(--leaf); }
 .needs { display: flex; flex-wrap: wrap; gap: 0.25rem; }
 

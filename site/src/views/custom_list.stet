@@ -3,6 +3,7 @@ import ../game
 import ../rules/customs { Custom }
 import ../rules/pieces { Piece }
 import ../rules/prospects
+import ../rules/room
 import ../story/lore
 import ../story/names
 import ./portrait { Portrait }
@@ -46,6 +47,9 @@ view Row(custom: Custom) {
     </div>
     if @standing is :lapsed(loss) {
       <p class="cause">"{names.capitalized(lore.cause(loss))}."</p>
+    }
+    if room.has_no_room(game.village, custom) {
+      <p class="no-room">"No plots are left that would keep it."</p>
     }
     if @standing == :merged {
       blend = lore.of_blend(custom.blend)

@@ -68,6 +68,28 @@ test "taking back the month of a lapse takes back its reason" {
   expect text(tab, waltz) == "lapsed | The jacaranda went under the lava."
 }
 
+test "the list says which customs have no room once the cart has gone, and keeps their labels" {
+  tab = open_game()
+  load(tab, "The Bravos", "1 High Street")
+  load(tab, "The beehives", "2 Pine Lane")
+  expect text(tab, ".no-room") == ""
+  tab.click("Send the cart")
+  expect text(tab, "li:has(.no-room) :is(h3, .badge)")
+    == "Purple Waltz | parted | Anvil Salute | parted | Saint's Walk | parted"
+  expect tab.texts(css(".no-room")) == List.filled(3, "No plots are left that would keep it.")
+  tab.click("Take back a month")
+  expect text(tab, ".no-room") == ""
+}
+
+test "the line about room gives way to the reason once the custom is lost" {
+  tab = open_game(book: play([[(:bravos, 0), (:hives, 6)]], months: 5))
+  walk = ".customs li:nth-child(9) :is(.badge, .no-room, .cause)"
+  expect text(tab, walk) == "parted | No plots are left that would keep it."
+  tab.click("Send the cart")
+  tab.click("Send it empty")
+  expect text(tab, walk) == "lapsed | Father Anselmo had to walk to the river huts."
+}
+
 test "a piece can be picked from its custom, which then says how it might merge" {
   tab = open_game()
   tab.click("oven")
