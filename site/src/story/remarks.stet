@@ -1,4 +1,5 @@
 // What the page says about a piece as things stand.
+import ../rules/costs { Costs }
 import ../rules/customs
 import ../rules/land
 import ../rules/pieces { Family, Piece }
@@ -51,20 +52,28 @@ pub fn refusal(piece: Piece, reason: Refusal) -> Text {
 
 // What this month will cost, if the cart leaves as it is.
 pub fn warning(village: Village) -> Text {
-  next = village.a_month_on()
-  waiting = Piece.all.filter(piece => village.fate(piece) == :at_home)
-  buried = waiting.filter(piece => next.fate(piece) is :buried(_))
-  walkers = waiting.filter(piece => next.fate(piece) is :walked(_))
+  Costs { buried, walked, left_standing, lapsed, merged, without_room } = costs.of(village)
 
   var sentences = List<Text>()
-  if next.is_over() { sentences.push("This is the last cart.") }
+  if village.a_month_on().is_over() { sentences.push("This is the last cart.") }
   if not buried.is_empty() { sentences.push("The lava will bury {names.list(buried)}.") }
-  if not walkers.is_empty() {
-    sentences.push("{names.capitalized(names.list(walkers))} will have to walk.")
+  if not walked.is_empty() {
+    sentences.push("{names.capitalized(names.list(walked))} will have to walk.")
   }
 
-  lapsed = customs.changes(village, next).lapsed
+  if not left_standing.is_empty() {
+    sentences.push("{names.capitalized(names.list(left_standing))} will be left standing.")
+  }
+
   if not lapsed.is_empty() { sentences.push("{lore.titles(lapsed)} will lapse.") }
+  if not merged.is_empty() {
+    sentences.push("{lore.titles(merged)} will be lost, and live on only by merging.")
+  }
+
+  if not without_room.is_empty() {
+    sentences.push("This leaves no room for {lore.titles(without_room)}.")
+  }
+
   sentences.join(" ")
 }
 

@@ -72,6 +72,8 @@ test "the list says which customs have no room once the cart has gone, and keeps
   tab = open_game()
   load(tab, "The Bravos", "1 High Street")
   load(tab, "The beehives", "2 Pine Lane")
+  expect text(tab, ".cost")
+    == "This leaves no room for Purple Waltz, Anvil Salute and Saint's Walk."
   expect text(tab, ".no-room") == ""
   tab.click("Send the cart")
   expect text(tab, "li:has(.no-room) :is(h3, .badge)")
