@@ -87,7 +87,57 @@ test "a half-loaded cart lasts through a reload, and a month can be taken back" 
   tab.reload()
   expect text(tab, ".date, .weight") == "April 1943 · cart 2 of 10 | The cart holds 1 of 4"
   tab.click("Take back a month")
+  tab.click("Yes")
   expect text(tab, ".date, .weight") == "March 1943 · cart 1 of 10 | The cart holds 4 of 4"
+}
+
+test "taking back a month asks first just when the cart is loaded" {
+  tab = open_game(book: play([[(:drum, 0)], [(:hives, 6)]]))
+  question = "Unload the cart and take back March?"
+  expect text(tab, "li:has(.no-room) h3") == "Purple Waltz"
+  tab.click("Take back a month")
+  expect tab.count(css("dialog")) == 0 and tab.count(css(".no-room")) == 0
+  expect text(tab, ".date") == "April 1943 · cart 2 of 10" and tab.is_visible("Unload the beehives")
+
+  tab.click("Take back a month")
+  expect tab.is_visible(question)
+  tab.click("No")
+  expect text(tab, ".date") == "April 1943 · cart 2 of 10" and tab.is_visible("Unload the beehives")
+
+  tab.click("Take back a month")
+  tab.click("Yes")
+  expect text(tab, ".date, .weight") == "March 1943 · cart 1 of 10 | The cart holds 1 of 4"
+  expect tab.is_visible("Unload the big drum")
+}
+
+test "Escape, or one Enter too many, keeps the load and the piece that's picked" {
+  var book = play([], months: 9)
+  book.load(:drum, 0)
+  tab = open_game(book: book)
+  tab.click("The radio")
+  tab.press_in("Take back a month", "enter")
+  expect tab.is_visible("Unload the cart and take back November?")
+  tab.press(each("escape", "enter"))
+  expect tab.count(css("dialog")) == 0 and text(tab, ".about h2") == "The radio"
+  expect tab.stored(:local, "logbook") == json.encode(book)
+}
+
+test "a yes about one load doesn't drop another, which a second tab has made since" {
+  tab = open_game(book: play([[(:bell, 0)]]))
+  load(tab, "The big drum", "2 Ox Lane")
+  tab.click("Take back a month")
+  load(open_tab("/"), "The beehives", "3 Ox Lane")
+  tab.click("Yes")
+  expect text(tab, ".date, .weight") == "April 1943 · cart 2 of 10 | The cart holds 2 of 4"
+}
+
+test "a tab that hasn't heard of a load doesn't drop it by taking back a month" {
+  var book = play([[(:bell, 0)]])
+  tab = open_game(book: book)
+  book.load(:drum, 1)
+  tab.store(:local, "logbook", json.encode(book), is_heard: false)
+  tab.click("Take back a month")
+  expect text(tab, ".date, .weight") == "April 1943 · cart 2 of 10 | The cart holds 1 of 4"
 }
 
 test "two tabs share one cart, and can't overload it between them" {
@@ -163,7 +213,9 @@ test "no move is made in a game that the player hasn't seen, and the tab catches
   var newer = play([[(:bell, 0)], [(:cross, 1)]])
   newer.load(:drum, 2)
   tab.store(:local, "logbook", json.encode(newer), is_heard: false)
-  tab.click(each("3 Ox Lane", "Unload the big drum", "Send the cart", "Take back a month"))
+  move = each("3 Ox Lane", "Unload the big drum", "Send the cart", "Take back a month")
+  tab.click(move)
+  if move == "Take back a month" { tab.click("Yes") }
   expect tab.stored(:local, "logbook") == json.encode(newer)
   expect text(tab, ".date") == "May 1943 · cart 3 of 10"
 }

@@ -8,6 +8,7 @@ import ./rules/lava { Course }
 import ./rules/logbook { Logbook }
 import ./rules/pieces { Piece }
 import ./story/chronicle
+import ./story/names
 import ./story/remarks
 
 live saved = storage.slot("logbook", Logbook {}, on.outside_change: finish_trip())
@@ -85,8 +86,17 @@ pub action send_cart() {
   show_trip()
 }
 
-pub fn take_back() {
-  _ = record(@saved.value, it => it.take_back())
+pub action take_back() {
+  skip if running
+
+  seen = @saved.value
+  if not @village.cargo().is_empty() {
+    question = "Unload the cart and take back {names.month_name(@village.month - 1)}?"
+    is_sure = await dialog.confirm(question, accept: "Yes", decline: "No", is_destructive: true)
+    if not is_sure { return }
+  }
+
+  _ = record(seen, it => it.take_back())
   put_down()
   finish_trip()
 }
