@@ -111,16 +111,11 @@ fn merged(village: Village, blend: Blend) -> Stop {
   ])
 }
 
-// A lapsed custom is told beside a thing of its that was moved, or else where its things stood.
+// A lapsed custom is told beside whatever is blamed for it.
 fn lapsed(village: Village, custom: Custom, loss: Loss) -> Stop {
-  things = custom.needs.filter(piece => not piece.is_family())
-  moved = things.filter(thing => village.fate(thing) is :moved(_, _))
-  shown: List<Piece> = if loss is :too_far(a, b) {
-    [a, b]
-  } else if moved.is_empty() {
-    things
-  } else {
-    moved
+  shown: List<Piece> = match loss {
+    :buried(piece) | :left_behind(piece) | :walked(piece) => [piece]
+    :too_far(a, b) => [a, b]
   }
 
   story = "The carter's notebook says, “{lore.of(custom).practice}” But {lore.cause(loss)}."

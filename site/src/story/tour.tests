@@ -1,6 +1,7 @@
 import ../rules/games { best_game, mixed_game, play }
 import ../rules/lava { Course }
 import ../rules/logbook { Load, Logbook }
+import ../rules/pieces { Family }
 
 fn speech(village: Village, title: Str) -> List<Text> {
   stops(village).first_where(it => it.title == title)?.speech else []
@@ -47,6 +48,47 @@ test "the tour blames the lava only for the customs that it ended" {
   expect speech(village, "Measuring Day")[0]
     .ends_with("But Doña Chela had to walk to the river huts.")
   expect speech(village, "Seed Blessing")[0].ends_with("But the corn crib went under the lava.")
+}
+
+fn place(village: Village, title: Str) -> Point? {
+  stops(village).first_where(it => it.title == title)?.at
+}
+
+test "a lapse's stop shows just the family that walked, at its hut, or the thing that was buried" {
+  village = play([[(:drum, 0)]], months: 10).village()
+  expect shown(village, "Saint's Walk") == [Piece.anselmo]
+  expect place(village, "Saint's Walk") == Family.anselmo.hut
+  expect shown(village, "Purple Waltz") == [Piece.bravos]
+  expect place(village, "Purple Waltz") == Family.bravos.hut
+  expect shown(village, "Seed Blessing") == [Piece.crib]
+  expect place(village, "Seed Blessing") == Piece.crib.home
+}
+
+test "a lapse's stop shows the thing that was left standing, and not one that was moved" {
+  village = play([[(:bravos, 0)], [(:jacaranda, 1)]], months: 10).village()
+  expect shown(village, "Purple Waltz") == [Piece.drum]
+  expect place(village, "Purple Waltz") == Piece.drum.home
+}
+
+test "in any tour, a lapse's stop shows just the pieces that the guide blames" (
+  trips: [List<Load>; 10],
+  course: Course,
+) {
+  village = Logbook { course, trips: trips.map(trip => trip) }.village()
+  for sight in stops(village).filter(it => it.topic == "A custom lapsed") {
+    blame = sight.speech[0].cut_text("” But ").1 else panic("nothing is blamed")
+    expect sight.pieces.sorted_by(it => Int(it))
+      == Piece.all.filter(piece => blame.contains(names.name(piece)))
+  }
+}
+
+test "the lapses are walked nearest first, along the huts and then over the bridge" {
+  titles = stops(play([[(:drum, 0)]], months: 10).village()).map(it => it.title)
+  expect titles[2..] == [
+    "Saint's Walk", "Purple Waltz", "Anvil Salute", "Radio Night", "Bride's Blue", "Measuring Day",
+    "The river huts", "Left standing", "Telling the Bees", "Pear Quarrel", "Bread Bell",
+    "First Tortilla", "Seed Blessing", "Souls' Supper", "Under the lava", "Everybody got out",
+  ]
 }
 
 test "the tour tells who lives together again, who doesn't, and who has just met" {
