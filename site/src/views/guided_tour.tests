@@ -107,3 +107,14 @@ test "the top of the church is in the picture when the guide points it out" {
   dome = color(tab, 478, 163)
   expect dome.r > 160 and dome.r > dome.g + 50
 }
+
+test "the picture of a lapse that's blamed on a walk is of the family at its hut" {
+  tab = open_game(book: play([[(:drum, 0)]], months: 10))
+  tab.click("Fifty years later")
+  tab.click("Purple Waltz")
+  expect text(tab, ".speech p").contains("But the Bravos had to walk to the river huts.")
+
+  // Of the families at the huts, only the Bravos wear red.
+  skirt = color(tab, 625, 695)
+  expect skirt.r > 190 and skirt.g < 80 and skirt.b < 80
+}
