@@ -2,6 +2,7 @@ import widgets/dialog
 import widgets/toasts
 import widgets/tooltips
 import ./game
+import ./rules/logbook { Logbook }
 import ./views/card { Card }
 import ./views/cart { Cart }
 import ./views/guided_tour { Ending, Speech, Steps }
@@ -9,6 +10,11 @@ import ./views/masthead { Masthead }
 import ./views/notebook { Notebook }
 import ./views/valley { Valley }
 import ./walk
+
+// Taking back a month never drops a load without a yes.
+claim before Logbook.take_back(book) {
+  book.village().cargo().is_empty() or dialog.confirm returned true
+}
 
 view Page() {
   <main class="page light" on.keydown.escape={game.put_down()}>

@@ -90,8 +90,9 @@ pub action take_back() {
   skip if running
 
   seen = @saved.value
-  if not @village.cargo().is_empty() {
-    question = "Unload the cart and take back {names.month_name(@village.month - 1)}?"
+  today = seen.village()
+  if not today.cargo().is_empty() {
+    question = "Unload the cart and take back {names.month_name(today.month - 1)}?"
     is_sure = await dialog.confirm(question, accept: "Yes", decline: "No", is_destructive: true)
     if not is_sure { return }
   }
