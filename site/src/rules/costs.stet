@@ -1,4 +1,4 @@
-// What a month will cost, if the cart leaves as it is.
+// What the village gives up between one time and a later one.
 import ./customs { Custom }
 import ./pieces { Piece }
 import ./room
@@ -14,45 +14,87 @@ pub data Costs {
   without_room: List<Custom>,
 }
 
-pub fn of(village: Village) -> Costs {
-  spec after = village.a_month_on()
-
-  // Each list has all that sending the cart brings about, and nothing that was so already.
+pub fn between(before: Village, after: Village) -> Costs {
+  // Each list has all that has come about, and nothing that was so already.
   claim every piece: Piece {
-    (was, will_be) = (village.fate(piece), after.fate(piece))
-    result.buried.has(piece) == (will_be is :buried(_) and was is not :buried(_))
-      and result.walked.has(piece) == (will_be is :walked(_) and was is not :walked(_))
-      and result.left_standing.has(piece) == (will_be == :left_standing and was != :left_standing)
+    result.buried.has(piece)
+      == (after.fate(piece) is :buried(_) and not before.fate(piece).is_settled())
+  }
+
+  claim every piece: Piece {
+    result.walked.has(piece)
+      == (after.fate(piece) is :walked(_) and not before.fate(piece).is_settled())
+  }
+
+  claim every piece: Piece {
+    result.left_standing.has(piece)
+      == (after.fate(piece) == :left_standing and not before.fate(piece).is_settled())
   }
 
   claim every custom: Custom {
-    is_news = customs.is_lost(after, custom) and not customs.is_lost(village, custom)
-    result.lapsed.has(custom) == (is_news and customs.standing(after, custom) is :lapsed(_))
-      and result.merged.has(custom) == (is_news and customs.standing(after, custom) == :merged)
+    result.lapsed.has(custom)
+      == (customs.standing(after, custom) is :lapsed(_) and not customs.is_lost(before, custom))
+  }
+
+  claim every custom: Custom {
+    result.merged.has(custom)
+      == (customs.standing(after, custom) == :merged and not customs.is_lost(before, custom))
   }
 
   claim every custom: Custom {
     result.without_room.has(custom)
-      == (room.is_shut_out(after, custom) and not room.is_shut_out(village, custom))
+      == (room.is_shut_out(after, custom) and not room.is_shut_out(before, custom))
   }
 
-  // No custom is given up without a word, and none is counted against the carter twice.
-  claim every custom: Custom {
-    if customs.standing(village, custom) is not (:lapsed(_) | :merged)
-        and customs.standing(after, custom) is :lapsed(_) | :merged {
-      result.lapsed.has(custom) != result.merged.has(custom) and not result.without_room.has(custom)
-    }
-  }
-
-  next = village.a_month_on()
-  waiting = Piece.all.filter(piece => village.fate(piece) == :at_home)
-  unlost = Custom.all.filter(custom => customs.loss(village, custom) is none)
+  waiting = Piece.all.filter(piece => not before.fate(piece).is_settled())
   Costs {
-    buried: waiting.filter(piece => next.fate(piece) is :buried(_)),
-    walked: waiting.filter(piece => next.fate(piece) is :walked(_)),
-    left_standing: waiting.filter(piece => next.fate(piece) == :left_standing),
-    lapsed: unlost.filter(custom => customs.standing(next, custom) is :lapsed(_)),
-    merged: unlost.filter(custom => customs.standing(next, custom) == :merged),
-    without_room: unlost.filter(it => room.has_no_room(next, it) and not room.has_no_room(village, it)),
+    buried: waiting.filter(piece => after.fate(piece) is :buried(_)),
+    walked: waiting.filter(piece => after.fate(piece) is :walked(_)),
+    left_standing: waiting.filter(piece => after.fate(piece) == :left_standing),
+    lapsed: newly_lapsed(before, after),
+    merged: newly_merged(before, after),
+    without_room: newly_without_room(before, after),
   }
+}
+
+// No custom is given up without a word, and none is counted against the carter twice.
+pub proof fn a_loss_is_named_once(before: Village, after: Village, custom: Custom) {
+  require not customs.is_lost(before, custom) and customs.is_lost(after, custom)
+
+  spec costs = between(before, after)
+  claim costs.lapsed.has(custom) != costs.merged.has(custom) and not costs.without_room.has(custom)
+
+  prove not room.is_shut_out(after, custom)
+  prove costs.lapsed.has(custom) == (customs.standing(after, custom) is :lapsed(_))
+  prove costs.merged.has(custom) == (customs.standing(after, custom) == :merged)
+}
+
+fn newly_lapsed(before: Village, after: Village) -> List<Custom> {
+  claim every custom: Custom {
+    result.has(custom)
+      == (customs.standing(after, custom) is :lapsed(_) and not customs.is_lost(before, custom))
+  }
+
+  Custom.all.filter(
+    it => customs.standing(after, it) is :lapsed(_) and customs.loss(before, it) is none
+  )
+}
+
+fn newly_merged(before: Village, after: Village) -> List<Custom> {
+  claim every custom: Custom {
+    result.has(custom)
+      == (customs.standing(after, custom) == :merged and not customs.is_lost(before, custom))
+  }
+
+  Custom.all.filter(
+    it => customs.standing(after, it) == :merged and customs.loss(before, it) is none
+  )
+}
+
+fn newly_without_room(before: Village, after: Village) -> List<Custom> {
+  claim every custom: Custom {
+    result.has(custom) == (room.is_shut_out(after, custom) and not room.is_shut_out(before, custom))
+  }
+
+  Custom.all.filter(it => room.has_no_room(after, it) and not room.has_no_room(before, it))
 }

@@ -148,6 +148,8 @@ spec fn is_lapsed(village: Village, custom: Custom) -> Bool {
 
 // One of its pieces will never have a plot, or two of them have plots that are too far apart.
 pub spec fn is_lost(village: Village, custom: Custom) -> Bool {
+  opaque
+
   any reason: Loss { concerns(custom, reason) and has_happened(village, reason) }
 }
 

@@ -57,6 +57,8 @@ fn survey() -> List<Lot> {
 }
 
 pub fn plots() -> List<Plot> {
+  claim every plot: Plot { result.has(plot) }
+
   var all = List<Plot>()
   for plot in 0..plot_count { all.push(plot) }
   all

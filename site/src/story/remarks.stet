@@ -52,10 +52,12 @@ pub fn refusal(piece: Piece, reason: Refusal) -> Text {
 
 // What this month will cost, if the cart leaves as it is.
 pub fn warning(village: Village) -> Text {
-  Costs { buried, walked, left_standing, lapsed, merged, without_room } = costs.of(village)
+  next = village.a_month_on()
+  Costs { buried, walked, left_standing, lapsed, merged, without_room } =
+    costs.between(village, next)
 
   var sentences = List<Text>()
-  if village.a_month_on().is_over() { sentences.push("This is the last cart.") }
+  if next.is_over() { sentences.push("This is the last cart.") }
   if not buried.is_empty() { sentences.push("The lava will bury {names.list(buried)}.") }
   if not walked.is_empty() {
     sentences.push("{names.capitalized(names.list(walked))} will have to walk.")
