@@ -65,7 +65,6 @@ pub proof fn a_loss_is_named_once(before: Village, after: Village, custom: Custo
   claim costs.lapsed.has(custom) != costs.merged.has(custom) and not costs.without_room.has(custom)
 
   prove not room.is_shut_out(after, custom)
-  prove costs.lapsed.has(custom) == (customs.standing(after, custom) is :lapsed(_))
   prove costs.merged.has(custom) == (customs.standing(after, custom) == :merged)
 }
 

@@ -36,9 +36,9 @@ pub proof fn loading_takes_no_room(empty: Village, loaded: Village, custom: Cust
   prove loaded.follows(empty) and empty.follows(loaded)
 
   plots_only_dwindle(empty, loaded, custom)
-  plots_only_dwindle(loaded, empty, custom)
   loss_lasts(empty, loaded, custom)
-  loss_lasts(loaded, empty, custom)
+  plots_only_dwindle(loaded, empty, custom)  // Unloading takes no plot away,
+  loss_lasts(loaded, empty, custom)          // and it undoes no loss.
 }
 
 // It isn't lost, and no way of giving free plots to its unmoved pieces would keep it.
