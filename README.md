@@ -67,15 +67,23 @@ no way of giving free plots to its unmoved pieces would keep it. Only plots coun
 left, the lava or who has agreed, and each custom is judged by itself. In the list it keeps its
 label, and gains the line "No plots are left that would keep it." The list goes by the carts that
 have been sent, so loading doesn't change it. The line goes when the custom is lost, or when the
-month that brought it is taken back.
+month that brought it is taken back. It's proved that a custom is found to have no room exactly
+then, that loading doesn't change that, and that such a custom never has room again and is never
+kept, unless that month is taken back. That the list draws the line for just those is only tested.
 
 **The bar names every cost of a cart before it's sent, and no others.** After saying if it's the last
 cart, it names the burials, the walks, the things left standing, the customs that will lapse, those
 that will be lost and merge at once, and those that have room now and will have none. A custom that
-had already lapsed isn't named again when it merges.
+had already lapsed isn't named again when it merges. It's proved that the six lists of costs between
+two villages have all that's new and nothing else, and that a newly lost custom is in just one of
+them. That the bar compares today with the month to come, and puts each list into its sentence, in
+order and with no name twice, is only tested. So is that a long warning fits on a phone's screen
+together with the button. In a short window, the page may have to be scrolled to the warning's end.
 
 **Taking back a month asks first if anything is on the cart,** since that load is dropped. No, or
-Escape, changes nothing. With an empty cart it doesn't ask, and there's no redo.
+Escape, changes nothing. With an empty cart it doesn't ask, and there's no redo. It's proved that
+the page takes a month back only if the cart is empty or the player has just said yes, by Stet's
+experimental model of a page. The question's words, and the rest of this rule, are only tested.
 
 **A lapsed custom keeps the reason that it lapsed with,** until it merges or that month is taken
 back. If several things end it in one month, a burial is blamed first, then a walk, then two pieces
