@@ -30,9 +30,10 @@ brings that tab up to date. If a save can't be read, the page says so and starts
 
 ## The rules
 
-The claims are in `site/src/rules`, and their longer lemmas in its `proofs/`. They hold for any
-lava that stays west of the river, and for calls that return. They measure distances and weigh the
-cart by their own arithmetic. They take the tables of pieces, families, customs and plots as given.
+The claims are in `site/src/rules`, but for one in `site/src/app.stet`, and their longer lemmas are in
+`rules/proofs`. They hold for any lava that stays west of the river, and for calls that return. They
+measure distances and weigh the cart by their own arithmetic. They take the tables of pieces,
+families, customs and plots as given.
 
 **Everyone escapes.** A family that isn't carted walks to the river huts, when the lava reaches its
 house or the last cart has gone. It's proved that no family is ever buried or left standing, that no
@@ -67,9 +68,10 @@ no way of giving free plots to its unmoved pieces would keep it. Only plots coun
 left, the lava or who has agreed, and each custom is judged by itself. In the list it keeps its
 label, and gains the line "No plots are left that would keep it." The list goes by the carts that
 have been sent, so loading doesn't change it. The line goes when the custom is lost, or when the
-month that brought it is taken back. It's proved that a custom is found to have no room exactly
-then, that loading doesn't change that, and that such a custom never has room again and is never
-kept, unless that month is taken back. That the list draws the line for just those is only tested.
+month that brought it is taken back. It's proved that the game finds exactly the customs that have no
+room, that loading doesn't change which they are, and that such a custom never has room again and is
+never kept, unless that month is taken back. That the list shows the line for just those is only
+tested.
 
 **The bar names every cost of a cart before it's sent, and no others.** After saying if it's the last
 cart, it names the burials, the walks, the things left standing, the customs that will lapse, those
@@ -91,8 +93,11 @@ set too far apart, and then a thing left behind. Between two of a kind, the orde
 custom lists its pieces decides. It's proved that the reason names the custom's own pieces, that it's
 the earliest loss, that the four kinds are blamed in that order, and that no loading or sending
 changes it while the custom stays lapsed. The order between two of a kind is only tested. So is that
-the list and the tour give the same reason, also after a reload, and that the tour shows the two
-pieces that were too far apart.
+the list and the tour give the same reason, also after a reload.
+
+**A lapse's stop on the tour shows just what's blamed:** a family that walked at its hut, a thing that
+was buried or left standing where it stood, or both of two pieces that were too far apart. This is
+only tested.
 
 **Families agree according to the visible danger and who has gone.** Each has a distance at which
 the lava alarms it, which grows by 100 paces for each family that it heeds and that has left. It's
@@ -113,8 +118,9 @@ are proved for any logbook, even one that was edited by hand:
 - Taking back a month restores the logbook as it was just before the last cart left, whatever has
   been loaded since.
 
-The proofs stop at the logbook. That each button calls the right one of these, and that the logbook
-comes back from the browser's storage unchanged, are only tested.
+Apart from the yes before a load is dropped, the proofs stop at the logbook. That each button calls
+the right one of these, and that the logbook comes back from the browser's storage unchanged, are
+only tested.
 
 **Only tested:** the hints, which the tests play out by the rules; the words of the warnings,
 chronicle, ledger and tour, though it's proved which customs are found to be newly kept, merged or
