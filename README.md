@@ -22,11 +22,15 @@ one has only been tried in Chromium. The village is invented, after the story of
 3. Fill the cart, which takes a weight of four, and send it. The bar first tells you what the month
    will save and what it will cost.
 
+To try the whole move first, turn on "Plan". Choosing a piece and a plot then sets a stake, and loads
+nothing. The Plan tab says how it would all end, and "Load as planned" follows it a month at a time.
+
 Tab and Enter reach everything on the map, which moves to follow Tab when it's zoomed in. Escape puts
 a piece down. You can take back a month, or begin again with the lava on one of three courses.
 
-The game is saved in the browser, and shared by its tabs. A move in a tab that has fallen behind only
-brings that tab up to date. If a save can't be read, the page says so and starts a new game.
+The game and the plan are saved in the browser, and shared by its tabs. A move in a tab that has
+fallen behind only brings that tab up to date. If a save can't be read, the page says so and starts a
+new game, or an empty plan.
 
 ## The rules
 
@@ -80,7 +84,7 @@ had already lapsed isn't named again when it merges. It's proved that the six li
 two villages have all that's new and nothing else, and that a newly lost custom is in just one of
 them. That the bar compares today with the month to come, and puts each list into its sentence, in
 order and with no name twice, is only tested. So is that a long warning fits on a phone's screen
-together with the button. In a short window, the page may have to be scrolled to the warning's end.
+together with the button, and that at 1366 by 650 the map shrinks to keep both in view.
 
 **Taking back a month asks first if anything is on the cart,** since that load is dropped. No, or
 Escape, changes nothing. With an empty cart it doesn't ask, and there's no redo. It's proved that
@@ -128,6 +132,41 @@ lapsed; playing by keyboard, or in two tabs; that the tour's picture has all tha
 out; and that each course has a game in which no custom lapses. Tests read back a few pixels of the
 map, for the bell, the church, the lava and its forecast, a hut, the countdowns, a family's alarm, a
 hint and a kept custom. The rest of the drawing was checked by eye.
+
+## The plan
+
+**A stake gives a piece a plot and a month.** Any piece at home can be staked on a free plot, willing
+or not. A piece or a plot has one stake at most. Changing a stake's plot keeps its month and its turn.
+Its card can remove it, or give it any month from this one to December, where it takes the last turn.
+Choosing the month that it already has changes nothing.
+
+**A month suits a stake** if it would go then, without stopping another that now goes. A new stake
+gets the latest that suits, or else the month when the lava reaches its piece, or else December.
+
+**A stake sleeps** while its piece is on the cart or settled. It's hidden and ignored until the piece
+is back at home, and a stake that's set on its plot, or moved there, removes it.
+
+**The forecast is true.** It plays out the remaining months by the game's rules, from the cart as it's
+loaded. Each month's stakes take their turns, and one that fails isn't tried again. It shows the first
+of these that applies: its month has passed, the lava gets there first, its owner won't have agreed,
+the cart will be too full, or its plot is taken. "Load as planned" adds this month's stakes that would
+go, and unloads nothing. If you only do that and send the cart, each month, every piece and custom
+ends as the forecast said.
+
+**Planning changes nothing real.** No fate, agreement, refusal, warning, standing or tour depends on a
+stake, and a stake reserves nothing. Only while the switch is on do the map's stars and diamonds count
+stakes on free plots as placed, even those that fail.
+
+**The plan lasts** through taking back a month and beginning again, and is out of sight after the last
+cart. "Clear the plan" asks first, and removes sleeping stakes too.
+
+The ticket left these open, and they were decided so:
+
+- The switch belongs to one browser tab, and is off after a reload. Turning it on opens the Plan tab.
+- Stakes are on the map and on their cards with the switch off too.
+- A piece stays picked once it's staked, so that its card shows the month that it got.
+- While planning, a piece on the cart can't be staked or sent to another plot. Choosing a plot that's
+  both staked and taken picks the stake's piece.
 
 ## The code
 
