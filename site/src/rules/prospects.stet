@@ -3,20 +3,38 @@
 import ./customs { Blend, Custom }
 import ./land { Plot }
 import ./pieces { Piece }
+import ./plan { Stake }
 import ./village { Village }
 
+// The plots as the hints see them. Of the stakes, those on free plots count as placed.
+type Layout { village: read Village, stakes: List<Stake> }
+
+fn Layout.new(village: Village, stakes: [Stake]) -> Layout {
+  Layout { village, stakes: stakes.filter(stake => village.holder(stake.plot) is none) }
+}
+
+fn Layout.holder(self, plot: Plot) -> Piece? {
+  @village.holder(plot) else @stakes.first_where(stake => stake.plot == plot)?.piece
+}
+
+fn Layout.plot(self, piece: Piece) -> Plot? {
+  @village.fate(piece).plot() else @stakes.first_where(stake => stake.piece == piece)?.plot
+}
+
 // The customs that would come a step nearer if a piece went to a plot, and could then be finished.
-pub fn helped(village: Village, piece: Piece, plot: Plot) -> List<Custom> {
-  if village.holder(plot) is not none { return [] }
+pub fn helped(village: Village, piece: Piece, plot: Plot, stakes: [Stake] = []) -> List<Custom> {
+  layout = Layout(village, stakes)
+  if layout.holder(plot) is not none { return [] }
   customs.needing(piece).filter(
-    custom => customs.loss(village, custom) is none and would_help(village, custom, piece, plot)
+    custom => customs.loss(village, custom) is none and would_help(layout, custom, piece, plot)
   )
 }
 
 // The blends that could begin if a piece went to a plot, beside its other half.
-pub fn blended(village: Village, piece: Piece, plot: Plot) -> List<Blend> {
-  if village.holder(plot) is not none { return [] }
-  Blend.all.filter(blend => blend.needs().has(piece) and would_blend(village, blend, piece, plot))
+pub fn blended(village: Village, piece: Piece, plot: Plot, stakes: [Stake] = []) -> List<Blend> {
+  layout = Layout(village, stakes)
+  if layout.holder(plot) is not none { return [] }
+  Blend.all.filter(blend => blend.needs().has(piece) and would_blend(layout, blend, piece, plot))
 }
 
 pub fn can_begin(village: Village, blend: Blend) -> Bool {
@@ -25,39 +43,42 @@ pub fn can_begin(village: Village, blend: Blend) -> Bool {
   if blend.parents().any(custom => customs.standing(village, custom) == :kept) { return false }
   match blend.needs().filter(piece => not village.fate(piece).is_settled()) {
     [] => customs.are_close(village, blend.family, blend.thing)
-    [last] => open_plots(village, last).any(plot => would_blend(village, blend, last, plot))
+    [last] => {
+      layout = Layout(village, [])
+      open_plots(layout, last).any(plot => would_blend(layout, blend, last, plot))
+    }
     else => true
   }
 }
 
 // With two of a custom's three pieces side by side, there has to be a plot for the third.
-fn would_help(village: Village, custom: Custom, piece: Piece, plot: Plot) -> Bool {
+fn would_help(layout: Layout, custom: Custom, piece: Piece, plot: Plot) -> Bool {
   require custom.needs.size == 3
 
-  plots = plots_of(village, custom.needs, piece, plot)
+  plots = plots_of(layout, custom.needs, piece, plot)
   if plots.size == 1 or not are_neighbors(plots) { return false }
-  plots.size == 3 or open_plots(village, piece).any(it => it != plot and is_beside_all(it, plots))
+  plots.size == 3 or open_plots(layout, piece).any(it => it != plot and is_beside_all(it, plots))
 }
 
 // A custom that's kept can never merge.
-fn would_blend(village: Village, blend: Blend, piece: Piece, plot: Plot) -> Bool {
-  would_unite(village, blend.needs(), piece, plot)
-    and not blend.parents().any(custom => would_unite(village, custom.needs, piece, plot))
+fn would_blend(layout: Layout, blend: Blend, piece: Piece, plot: Plot) -> Bool {
+  would_unite(layout, blend.needs(), piece, plot)
+    and not blend.parents().any(custom => would_unite(layout, custom.needs, piece, plot))
 }
 
-fn would_unite(village: Village, group: [Piece], piece: Piece, plot: Plot) -> Bool {
-  plots = plots_of(village, group, piece, plot)
+fn would_unite(layout: Layout, group: [Piece], piece: Piece, plot: Plot) -> Bool {
+  plots = plots_of(layout, group, piece, plot)
   plots.size == group.size and are_neighbors(plots)
 }
 
 // The plots that a group would have, if `piece` went to `plot`.
-fn plots_of(village: Village, group: [Piece], piece: Piece, plot: Plot) -> List<Plot> {
-  group.filter_map(it => if it == piece { some(plot) } else { village.fate(it).plot() })
+fn plots_of(layout: Layout, group: [Piece], piece: Piece, plot: Plot) -> List<Plot> {
+  group.filter_map(it => if it == piece { some(plot) } else { layout.plot(it) })
 }
 
-// A piece that's on the cart can keep its plot, or give it up.
-fn open_plots(village: Village, piece: Piece) -> List<Plot> {
-  land.plots().filter(plot => village.holder(plot) is not some(holder) or holder == piece)
+// A piece that's on the cart, or staked, can keep its plot, or give it up.
+fn open_plots(layout: Layout, piece: Piece) -> List<Plot> {
+  land.plots().filter(plot => layout.holder(plot) is not some(holder) or holder == piece)
 }
 
 fn are_neighbors(plots: [Plot]) -> Bool { plots.all(plot => is_beside_all(plot, plots)) }

@@ -1,9 +1,10 @@
 import ./games { best_game, mixed_game, play, touch }
 import ./land { Point }
 import ./lava { Lava, Lobe }
+import ./plan { plan_of, seed_plan }
 
-fn good_plots(village: Village, piece: Piece) -> List<Plot> {
-  land.plots().filter(plot => not helped(village, piece, plot).is_empty())
+fn good_plots(village: Village, piece: Piece, stakes: [Stake] = []) -> List<Plot> {
+  land.plots().filter(plot => not helped(village, piece, plot, stakes: stakes).is_empty())
 }
 
 test "a plot is good if it touches all of a custom that has a plot, even on the cart" {
@@ -66,6 +67,22 @@ test "a blend isn't possible once its family has no free plot beside it" {
   history = play([[(:bravos, 0), (:hives, 6), (:drum, 5)], [(:cross, 1)]]).history()
   expect can_begin(history[1], :table_dance)
   expect not can_begin(history[2], :table_dance)
+}
+
+test "a stake counts as placed, unless its plot is taken" {
+  var book = play([])
+  stakes = plan_of([(:crib, 0, 1), (:cross, 1, 0)]).stakes
+  expect good_plots(book.village(), :rangels, stakes: stakes) == [6]
+  expect good_plots(book.village(), :rangels).is_empty()
+  book.load(:drum, 1)
+  expect good_plots(book.village(), :rangels, stakes: stakes) == [5, 6]
+}
+
+test "a staked piece is hinted at by the others' plots, and may give up its own" {
+  village = play([]).village()
+  expect good_plots(village, :crib, stakes: seed_plan().stakes) == [7]
+  expect good_plots(village, :drum, stakes: plan_of([(:bravos, 0, 9), (:drum, 6, 9)]).stakes)
+    == [1, 5]
 }
 
 test "two plots are close just when they touch" {
@@ -171,5 +188,19 @@ test "once half of a blend has been moved, it's proposed just while it can come 
     [last] = blend.needs().filter(piece => village.fate(piece) == :at_home) else continue
     expect can_begin(village, blend)
       == land.plots().any(it => carried(village, last, it) is some(next) and ends_with(next, blend))
+  }
+}
+
+test "stakes give the hints that their pieces would, if they'd been carried" (crowd: Crowd) {
+  carted = crowd.village()
+  stakes = Piece.all.filter_map(piece => carted.fate(piece)
+    .plot()
+    .map(plot => Stake { piece, plot, month: 0 }))
+  start = Village(harmless_lava())
+  for piece in crowd.first.0.needs.filter(it => not carted.fate(it).is_settled()) {
+    for plot in land.plots() {
+      expect helped(start, piece, plot, stakes: stakes) == helped(carted, piece, plot)
+      expect blended(start, piece, plot, stakes: stakes) == blended(carted, piece, plot)
+    }
   }
 }
