@@ -11,6 +11,8 @@
   --night: #2b211e;
   --lava: #a82a14;
   --leaf: #2f6a2c;
+  --pencil: #24508f;
+  --tracing: #e4eefb;
 }
 
 html, .page { background: var(--night); }

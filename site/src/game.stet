@@ -52,6 +52,13 @@ fn record(seen: Logbook, move: pure fn(edit Logbook)) -> Bool {
   })
 }
 
+// Reads the newest game, and says whether another tab had played on unheard.
+pub fn catch_up() -> Bool {
+  seen = copy @saved.value
+  @saved.read_again()
+  @saved.value != seen
+}
+
 pub fn pick(piece: Piece) {
   finish_trip()
   @picked = piece
@@ -59,9 +66,11 @@ pub fn pick(piece: Piece) {
 
 pub fn put_down() { @picked = none }
 
+pub fn ask_for_a_piece() { toasts.show("First choose a family or a thing in the old village.") }
+
 pub fn choose_plot(plot: Plot) {
   if @village.holder(plot) is some(holder) { return pick(holder) }
-  piece = @picked else return toasts.show("First choose a family or a thing in the old village.")
+  piece = @picked else return ask_for_a_piece()
   if @village.refusal(piece) is some(refusal) {
     return toasts.show(remarks.refusal(piece, refusal))
   }

@@ -1,13 +1,15 @@
 // Steps that the page tests share.
 import json
-import test_tabs { BrowserTab, TestColor, css, open_blank_tab, wait }
+import test_tabs { BrowserTab, TestColor, css, open_blank_tab, role, wait }
 import ./rules/logbook { Logbook }
+import ./rules/plan { Plan }
 
 // Opens the page on a saved game, with few frames, since each is slow to paint.
 pub fn open_game(
   book: Logbook = Logbook {},
   is_still: Bool = true,
   is_phone: Bool = false,
+  plan: Plan? = none,
 ) -> BrowserTab {
   tab = open_blank_tab()
   if is_phone {
@@ -18,6 +20,7 @@ pub fn open_game(
   tab.set_reduced_motion(is_still)
   tab.set_frame_rate(4)
   tab.store(:local, "logbook", json.encode(book))
+  if plan is some(stakes) { tab.store(:local, "plan", json.encode(stakes)) }
   tab.visit("/")
   tab
 }
@@ -25,6 +28,21 @@ pub fn open_game(
 pub fn load(tab: BrowserTab, piece: Str, address: Str) {
   tab.click(piece)
   tab.click(address)
+}
+
+pub fn flip_switch(tab: BrowserTab) { tab.click(role(:switch, "Plan")) }
+
+// Finds a plot, whatever is on it.
+pub fn click_plot(tab: BrowserTab, address: Str) {
+  tab.click(css(".target[aria-label^='{address}']"))
+}
+
+// What the map says of each plot that has a stake.
+pub fn stakes(tab: BrowserTab) -> List<Text> {
+  staked = ".target[aria-label*=staked]"
+  List.filled_by(tab.count(css(staked)), i => {
+    tab.attribute(css(":nth-child({i + 1} of {staked})"), "aria-label") else panic("it has a label")
+  })
 }
 
 // The color of the land at a point of the map, in paces.

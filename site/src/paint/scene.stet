@@ -1,7 +1,9 @@
 // The picture has two layers. The land is painted only when its Scene changes, and the air, which
 // has whatever never stops moving, on every frame.
+import ../rules/forecast { Outcome }
 import ../rules/lava { days_in_month }
 import ../rules/pieces { Piece }
+import ../rules/plan { Stake }
 import ../rules/village { Village, cart_count }
 import ./brush { Pen }
 import ./journey
@@ -12,17 +14,34 @@ import ./threads
 import ./volcano
 
 // `trip` says how much of the month that has just ended has been shown, from 0 to 1.
-pub data Scene { village: Village, picked: Piece?, trip: F64 }
+pub data Scene {
+  village: Village,
+  picked: Piece?,
+  trip: F64,
+  outcomes: List<Outcome>,
+  is_planning: Bool,
+}
+
+// The piece that's picked, if choosing a free plot would load or stake it.
+pub fn Scene.placing(self) -> Piece? {
+  piece = try @picked
+  can_place =
+    if @is_planning { @village.fate(piece) == :at_home } else { @village.refusal(piece) is none }
+  if can_place { piece } else { none }
+}
+
+// The hints go by the stakes only while planning.
+pub fn Scene.counted_stakes(self) -> List<Stake> {
+  if @is_planning { @outcomes.map(outcome => outcome.stake) } else { [] }
+}
 
 fn Scene.day(self) -> F64 {
   (F64(@village.month - 1) + journey.flowing(@trip)) * F64(days_in_month)
 }
 
 pub fn Scene.paint_land(self, pen: Pen) {
-  is_choosing = @picked is some(piece) and @village.refusal(piece) is none
-
   @paint_ground(pen)
-  marks.paint_plots(pen, @village, is_choosing)
+  marks.paint_plots(pen, @village, @placing() is not none)
   circles = threads.circles(@village)
     .filter(it => it.since != @village.month - 1 or journey.unloading(@trip) == 1.0)
   threads.paint_circles(pen, circles)
@@ -35,7 +54,7 @@ pub fn Scene.paint_land(self, pen: Pen) {
   settlement.paint_tags(pen, @village, @trip)
 
   if @picked is some(piece) { marks.paint_alarm(pen, @village, piece) }
-  if @picked is some(piece) and is_choosing { threads.paint_hints(pen, @village, piece) }
+  if @placing() is some(piece) { threads.paint_hints(pen, @village, piece, @counted_stakes()) }
   if @trip == 1.0 { marks.paint_badges(pen, @village) }
 }
 

@@ -1,4 +1,5 @@
 // How the move would end if the plan were followed. It's played out on a copy of the village.
+import ./land { Plot }
 import ./logbook { Logbook }
 import ./pieces { Family, Piece }
 import ./plan { Plan, Stake }
@@ -46,6 +47,10 @@ fn take_turn(edit village: Village, stake: Stake) -> Failure? {
 
 pub fn Forecast.outcome_of(self, piece: Piece) -> Outcome? {
   @outcomes.first_where(outcome => outcome.stake.piece == piece)
+}
+
+pub fn Forecast.outcome_at(self, plot: Plot) -> Outcome? {
+  @outcomes.first_where(outcome => outcome.stake.plot == plot)
 }
 
 // The stakes that would go.

@@ -1,7 +1,9 @@
 .frame { position: relative; aspect-ratio: 1200 / 760; border-radius: 8px; overflow: hidden; }
 
+.frame.planning { outline: 3px dashed #9cc4f5; outline-offset: 1px; }
+
 @media (max-width: 600px) {
-  .frame.planning { aspect-ratio: 1; }
+  .frame.moving { aspect-ratio: 1; }
 }
 
 /* The frame fits itself to its picture, so the map asks for more room than it can have. */

@@ -4,6 +4,7 @@ import extra/zoomable { Zoomable }
 import extra/zoomable/zoom { Zoom }
 import ../game
 import ../paint/scene { Scene }
+import ../planning
 import ../rules/land { Plot, Point }
 import ../rules/pieces { Piece }
 import ../rules/prospects
@@ -11,8 +12,9 @@ import ../story/lore
 import ../story/names
 import ../walk
 import ./picture { Picture }
+import ./plan_switch { PlanSwitch }
 
-live scene = Scene { village: game.village, picked: game.picked, trip: game.trip }
+live scene = Scene { village: game.village, picked: game.picked, trip: game.trip, outcomes: planning.foreseen.outcomes, is_planning: planning.is_on }
 
 // A phone has room for one bank of the river at a time, so it's shown the one that's needed next.
 live phone_view = if game.trip < 1.0 or game.village.is_over() {
@@ -46,7 +48,8 @@ pub view Valley() {
     @shown = Zoom()
   }
 
-  <div class="frame" class.planning={not game.village.is_over()}>
+  <div class="frame" class.moving={not game.village.is_over()} class.planning={planning.is_on}>
+    if not game.village.is_over() { <PlanSwitch/> }
     <Zoomable label="The valley" most={4.0} fills={true} zoom={edit @shown}>
       <div class="valley">
         if walk.postcard is some(postcard) {
@@ -78,23 +81,29 @@ view Targets() {
       at={land.center(plot)}
       aria-label={plot_label(plot)}
       data-tip={plot_hint(plot)}
-      on.click={game.choose_plot(plot)}
+      on.click={if planning.is_on { planning.choose_plot(plot) } else { game.choose_plot(plot) }}
     />
   }
 }
 
 fn plot_label(plot: Plot) -> Text {
-  holder = game.village.holder(plot) else return land.address(plot)
-  "{land.address(plot)}: {names.name(holder)}"
+  var label = land.address(plot)
+  if game.village.holder(plot) is some(holder) { label += ": {names.name(holder)}" }
+  if planning.foreseen.outcome_at(plot) is some(outcome) {
+    label += ", staked for {names.name(outcome.stake.piece)} in {names.month_name(outcome.stake.month)}"
+    if outcome.failure is not none { label += ", which fails" }
+  }
+
+  label
 }
 
 // Says in words what the stars on a plot mean.
 fn plot_hint(plot: Plot) -> Text? {
-  piece = try game.picked
-  if game.village.refusal(piece) is not none { return none }
-
-  titles = prospects.helped(game.village, piece, plot).map(custom => lore.of(custom).title)
-    + prospects.blended(game.village, piece, plot).map(blend => lore.of_blend(blend).title)
+  piece = try @scene.placing()
+  stakes = @scene.counted_stakes()
+  helped = prospects.helped(game.village, piece, plot, stakes: stakes)
+  blended = prospects.blended(game.village, piece, plot, stakes: stakes)
+  titles = helped.map(it => lore.of(it).title) + blended.map(it => lore.of_blend(it).title)
   if titles.is_empty() { none } else { "Helps {names.join(titles)}" }
 }
 

@@ -1,0 +1,47 @@
+// The plan's state, and all that the player can do to it. It has a slot of its own, so that neither
+// a stake nor a damaged plan can touch the game.
+import storage
+import widgets/toasts
+import ./game
+import ./rules/forecast { Forecast }
+import ./rules/land { Plot }
+import ./rules/plan { Plan }
+import ./rules/staking
+import ./story/outlook
+
+live saved = storage.slot("plan", Plan())
+
+task report_unreadable_plan {
+  run while @saved.is_unreadable
+
+  notice = "Your saved plan couldn't be read, so there are no stakes."
+  toasts.show(notice, kind: :warning, duration: 0s)
+}
+
+pub live foreseen = Forecast(game.village, @saved.value)
+
+var is_switched_on = false
+pub live is_on = @is_switched_on and not game.village.is_over()
+
+pub fn turn(is_wanted: Bool) { @is_switched_on = is_wanted }
+
+// Changes the plan that the player has `seen`. If another tab has changed it or played on since,
+// this one only catches up, and the answer is false.
+fn revise(seen: Plan, revision: pure fn(edit Plan)) -> Bool {
+  was_behind = game.catch_up()
+  @saved.change(newest => {
+    if was_behind or newest != seen { return false }
+    revision(edit newest)
+    true
+  })
+}
+
+pub fn choose_plot(plot: Plot) {
+  if @foreseen.outcome_at(plot) is some(outcome) { return game.pick(outcome.stake.piece) }
+  today = game.village
+  if today.holder(plot) is some(holder) { return game.pick(holder) }
+  piece = game.picked else return game.ask_for_a_piece()
+  if outlook.refusal(today, piece) is some(refusal) { return toasts.show(refusal) }
+
+  _ = revise(@saved.value, it => staking.place(edit it, today, piece, plot))
+}
