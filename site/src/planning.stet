@@ -5,7 +5,8 @@ import widgets/toasts
 import ./game
 import ./rules/forecast { Forecast }
 import ./rules/land { Plot }
-import ./rules/plan { Plan }
+import ./rules/pieces { Piece }
+import ./rules/plan { Month, Plan }
 import ./rules/staking
 import ./story/outlook
 
@@ -18,7 +19,8 @@ task report_unreadable_plan {
   toasts.show(notice, kind: :warning, duration: 0s)
 }
 
-pub live foreseen = Forecast(game.village, @saved.value)
+pub live current = @saved.value
+pub live foreseen = Forecast(game.village, @current)
 
 var is_switched_on = false
 pub live is_on = @is_switched_on and not game.village.is_over()
@@ -43,5 +45,11 @@ pub fn choose_plot(plot: Plot) {
   piece = game.picked else return game.ask_for_a_piece()
   if outlook.refusal(today, piece) is some(refusal) { return toasts.show(refusal) }
 
-  _ = revise(@saved.value, it => staking.place(edit it, today, piece, plot))
+  _ = revise(@current, it => staking.place(edit it, today, piece, plot))
 }
+
+pub fn set_month(piece: Piece, month: Month) {
+  _ = revise(@current, it => it.set_month(piece, month))
+}
+
+pub fn remove(piece: Piece) { _ = revise(@current, it => it.remove(piece)) }

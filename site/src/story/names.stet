@@ -59,3 +59,5 @@ const months: List<Text> = [
 ]
 
 pub fn month_name(month: Int) -> Text { months[month] }
+
+pub fn short_month_name(month: Int) -> Text { months[month].first_bytes(3) }

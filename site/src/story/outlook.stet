@@ -1,7 +1,8 @@
 // What the page says about the plan.
+import ../rules/forecast { Failure }
 import ../rules/pieces { Piece }
 import ../rules/village { Village }
-import ./names { name }
+import ./names { name, title }
 import ./remarks
 
 // Why a piece can't be staked, unless it can.
@@ -10,5 +11,15 @@ pub fn refusal(today: Village, piece: Piece) -> Text? {
     :at_home => none
     :on_cart(_) => "Unload {name(piece)} first. What's on the cart can't be staked."
     else => remarks.refusal(piece, :already_settled)
+  }
+}
+
+pub fn failure(reason: Failure) -> Text {
+  match reason {
+    :month_passed => "Its month has passed."
+    :lava_first => "The lava gets there first."
+    :unwilling(family) => "{title(family.piece)} won't have agreed."
+    :cart_full => "The cart will be too full."
+    :plot_taken => "Its plot is taken."
   }
 }

@@ -4,6 +4,7 @@ header div { flex: 1; }
 h2, p { margin: 0; }
 .advice { font-weight: bold; }
 .refused { color: var(--lava); }
+.penciled { color: var(--pencil); }
 .legend { display: flex; flex-wrap: wrap; gap: 0.2rem 1rem; font-size: 0.88rem; }
 .legend span { display: flex; align-items: center; gap: 0.3rem; }
 .countdown { width: 1.15rem; border-radius: 50%; background: #ffc24a; color: #3b2a20; text-align: center; }

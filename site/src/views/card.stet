@@ -1,10 +1,13 @@
 // The card about whatever the player has picked, or about how to play.
 import icons { Icon }
 import ../game
+import ../planning
 import ../rules/pieces { Piece }
 import ../story/names
+import ../story/outlook
 import ../story/remarks
 import ./portrait { Portrait }
+import ./stake_card { StakeCard }
 
 pub view Card() {
   <section class="sheet about" aria-label="Details" aria-live="polite" tabindex="-1">
@@ -23,8 +26,31 @@ view Details(piece: Piece) {
       <Icon name={icons.x}/>
     </button>
   </header>
-  if not game.village.fate(piece).is_settled() { <p><em>{names.about(piece)}</em></p> }
+  if not game.village.fate(piece).is_settled() and not planning.is_on {
+    <p><em>{names.about(piece)}</em></p>
+  }
   <p class="whereabouts">{remarks.whereabouts(game.village, piece)}</p>
+  if planning.is_on { <StakingAdvice piece={piece}/> } else { <LoadingAdvice piece={piece}/> }
+  if planning.foreseen.outcome_of(piece) is some(outcome) { <StakeCard outcome={outcome}/> }
+}
+
+view StakingAdvice(piece: Piece) {
+  if game.village.fate(piece).is_settled() { return }
+  if outlook.refusal(game.village, piece) is some(refusal) {
+    <p class="advice refused">{refusal}</p>
+  } else if planning.foreseen.outcome_of(piece) is none {
+    <p class="advice penciled">"Now choose a plot to stake. A ★ marks any that helps a custom."</p>
+  } else {
+    <p class="advice penciled">"Choose another plot to move the stake."</p>
+  }
+  if game.village.refusal(piece) is some(:unwilling(family)) {
+    <p class="reason">
+      "{remarks.refusal(piece, :unwilling(family))} {remarks.reluctance(game.village, family)}"
+    </p>
+  }
+}
+
+view LoadingAdvice(piece: Piece) {
   match game.village.refusal(piece) {
     none => <p class="advice">
       "Now choose a plot across the river. A ★ marks any that helps a custom."
@@ -40,7 +66,12 @@ view Details(piece: Piece) {
 }
 
 view Guide() {
-  if game.entries.last() is some(entry) {
+  if planning.is_on {
+    <p class="advice penciled">
+      "You're planning. Choose a family or a thing, willing or not, then a plot to stake it on."
+    </p>
+    <p>"A stake has a month, which its card can change. It loads nothing, and reserves nothing."</p>
+  } else if game.entries.last() is some(entry) {
     <h2>{entry.month}</h2>
     <p><em>{entry.mood}</em></p>
     <p class="events">{entry.events}</p>
@@ -55,6 +86,7 @@ view Guide() {
     <p>
       "Each colored triangle is a custom. It lives only while all three of its parts are next to each other."
     </p>
+    <p class="penciled">"Turn on Plan to pencil in the whole move first, and see how it ends."</p>
   }
   if not game.village.is_over() {
     <p class="legend muted">
