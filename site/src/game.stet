@@ -27,6 +27,9 @@ pub live entries = chronicle.entries(@saved.value.history())
 
 pub var picked: Piece? = none
 
+// A piece stays picked once it's staked, so that its card can show the month that it got.
+pub var is_just_staked = false
+
 // A month is over and saved as soon as its cart is sent. This is only how far the picture has
 // caught up, from 0 to 1.
 pub var trip = 1.0
@@ -61,8 +64,10 @@ pub fn catch_up() -> Bool {
 
 pub fn pick(piece: Piece) {
   finish_trip()
-  @picked = piece
+  (@picked, @is_just_staked) = (piece, false)
 }
+
+pub fn note_staked() { @is_just_staked = true }
 
 pub fn put_down() { @picked = none }
 

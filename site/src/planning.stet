@@ -45,7 +45,7 @@ pub fn choose_plot(plot: Plot) {
   piece = game.picked else return game.ask_for_a_piece()
   if outlook.refusal(today, piece) is some(refusal) { return toasts.show(refusal) }
 
-  _ = revise(@current, it => staking.place(edit it, today, piece, plot))
+  if revise(@current, it => staking.place(edit it, today, piece, plot)) { game.note_staked() }
 }
 
 pub fn set_month(piece: Piece, month: Month) {

@@ -9,6 +9,7 @@ import ./brush { Pen }
 import ./journey
 import ./marks
 import ./settlement
+import ./stakes
 import ./terrain
 import ./threads
 import ./volcano
@@ -52,10 +53,12 @@ pub fn Scene.paint_land(self, pen: Pen) {
   threads.paint_bunting(pen, circles)
   settlement.paint_pieces(pen, @village, @trip)
   settlement.paint_tags(pen, @village, @trip)
+  stakes.paint(pen, @village, @outcomes)
 
   if @picked is some(piece) { marks.paint_alarm(pen, @village, piece) }
   if @placing() is some(piece) { threads.paint_hints(pen, @village, piece, @counted_stakes()) }
   if @trip == 1.0 { marks.paint_badges(pen, @village) }
+  if @is_planning { stakes.paint_weights(pen, @village) }
 }
 
 fn Scene.paint_ground(self, pen: Pen) {

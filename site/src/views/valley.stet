@@ -14,13 +14,20 @@ import ../walk
 import ./picture { Picture }
 import ./plan_switch { PlanSwitch }
 
-live scene = Scene { village: game.village, picked: game.picked, trip: game.trip, outcomes: planning.foreseen.outcomes, is_planning: planning.is_on }
+live scene = Scene {
+  village: game.village,
+  picked: game.picked,
+  trip: game.trip,
+  outcomes: planning.foreseen.outcomes,
+  is_planning: planning.is_on,
+}
 
 // A phone has room for one bank of the river at a time, so it's shown the one that's needed next.
 live phone_view = if game.trip < 1.0 or game.village.is_over() {
   Zoom()
 } else if game.picked is some(piece)
-    and (game.village.refusal(piece) is none or game.village.site(piece) != piece.home) {
+    and not (planning.is_on and game.is_just_staked)
+    and (@scene.placing() == piece or game.village.site(piece) != piece.home) {
   Zoom(scale: 2.1, x: 0.76, y: 0.59)
 } else {
   Zoom(scale: 2.0, x: 0.27, y: 0.59)
@@ -70,6 +77,7 @@ view Targets() {
       <Target
         at={point}
         aria-label={names.title(piece)}
+        aria-description={weight_note(piece)}
         aria-pressed={game.picked == piece}
         on.click={game.pick(piece)}
       />
@@ -83,6 +91,15 @@ view Targets() {
       data-tip={plot_hint(plot)}
       on.click={if planning.is_on { planning.choose_plot(plot) } else { game.choose_plot(plot) }}
     />
+  }
+}
+
+// Says in words what the map shows while planning.
+fn weight_note(piece: Piece) -> Text? {
+  if planning.is_on and game.village.fate(piece) == :at_home {
+    "Weight {piece.weight}"
+  } else {
+    none
   }
 }
 

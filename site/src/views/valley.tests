@@ -1,7 +1,8 @@
 import test_tabs { BrowserTab, css, role, wait }
-import ../player { color, load, open_game }
+import ../player { color, flip_switch, load, open_game, stakes }
 import ../rules/games { play }
 import ../rules/land
+import ../rules/plan { plan_of }
 
 with test_tabs
 
@@ -68,6 +69,30 @@ test "a family's ring is drawn as wide as its example has made it" {
   expect color(tab, 180 + 130, 493).g > 150
   tab.click("The Ortegas")
   expect color(tab, 180 + 130, 493).g < 100
+}
+
+const pencil = 0x24508f
+const red_pencil = 0xc01f12
+
+// This looks at a corner of the month's label, on the plot at x, y.
+fn label_color(tab: BrowserTab, x: Int, y: Int) -> Int { rgb(tab, x + 35, y - 30) }
+
+test "a stake is drawn in pencil with its month, in red if it fails, and not while it sleeps" {
+  tab = open_game(plan: plan_of([(:bell, 0, 0), (:oven, 2, 0)]))
+  expect label_color(tab, 799, 265) == pencil and label_color(tab, 955, 265) == red_pencil
+  expect has_bell(tab, 270, 492) and color(tab, 799 - 2, 265 - 8).b > 180
+  load(tab, "The bell", "6 Low Street")
+  expect label_color(tab, 799, 265) != pencil and color(tab, 799 - 2, 265 - 8).b < 180
+}
+
+test "the weights of the pieces at home are shown only while planning" {
+  tab = open_game()
+  load(tab, "The big drum", "6 Low Street")
+  expect rgb(tab, 270 + 23, 492 + 13) != pencil
+  expect tab.attribute("The bell", "aria-description") is none
+  flip_switch(tab)
+  expect rgb(tab, 270 + 23, 492 + 13) == pencil and rgb(tab, 228 + 23, 708 + 13) != pencil
+  expect tab.attribute("The bell", "aria-description") == "Weight 4"
 }
 
 test "the cart takes a while to cross" {
@@ -181,4 +206,21 @@ test "a phone is shown the bank that it needs next" {
   tab.tap("6 Low Street")
   tab.tap("The oven")
   expect tab.is_visible("Unload the bell") and tab.texts(css(".about h2")) == ["The oven"]
+}
+
+test "a phone that's planning is shown the plots for any piece, and then the old village again" {
+  tab = open_game(is_phone: true)
+  tab.tap(role(:switch, "Plan"))
+  for address in ["1 High Street", "6 Low Street"] {
+    expect is_in_view(tab, "The oven") and not is_in_view(tab, address)
+    tab.tap("The oven")
+    point_at_middle(tab, address)
+    tab.tap(address)
+  }
+
+  tab.tap("March")
+  expect stakes(tab) == ["6 Low Street, staked for the oven in March, which fails"]
+  tab.resize(320, 568)
+  expect not tab.overflows_horizontally(css("html"))
+  expect not tab.bounding_box(css(".mode")).overlaps(tab.bounding_box("Zoom in"))
 }
