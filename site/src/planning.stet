@@ -1,6 +1,7 @@
 // The plan's state, and all that the player can do to it. It has a slot of its own, so that neither
 // a stake nor a damaged plan can touch the game.
 import storage
+import widgets/dialog
 import widgets/toasts
 import ./game
 import ./rules/forecast { Forecast }
@@ -53,3 +54,12 @@ pub fn set_month(piece: Piece, month: Month) {
 }
 
 pub fn remove(piece: Piece) { _ = revise(@current, it => it.remove(piece)) }
+
+pub action clear() {
+  skip if running
+
+  seen = @current
+  detail = "Every stake is removed, even those of pieces that are loaded or settled."
+  is_sure = await dialog.confirm("Clear the plan?", detail: detail, accept: "Yes", decline: "No", is_destructive: true)
+  if is_sure { _ = revise(seen, it => it.clear()) }
+}

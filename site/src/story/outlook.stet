@@ -1,8 +1,9 @@
 // What the page says about the plan.
+import ../rules/customs { Custom }
 import ../rules/forecast { Failure }
 import ../rules/pieces { Piece }
-import ../rules/village { Village }
-import ./names { name, title }
+import ../rules/village { Village, cart_count }
+import ./names { capitalized, name, title }
 import ./remarks
 
 // Why a piece can't be staked, unless it can.
@@ -22,4 +23,20 @@ pub fn failure(reason: Failure) -> Text {
     :cart_full => "The cart will be too full."
     :plot_taken => "Its plot is taken."
   }
+}
+
+pub fn tally(ending: Village) -> Text {
+  merged = Custom.all.count(custom => customs.standing(ending, custom) == :merged)
+  "By this plan: {customs.kept(ending).size} kept, {merged} merged, {customs.lapsed(ending).size} lapsed."
+}
+
+// Who or what a month would cost.
+pub fn losses(ending: Village, month: Int) -> Text {
+  walked = Piece.all.filter(piece => ending.fate(piece) == :walked(month))
+  buried = Piece.all.filter(piece => ending.fate(piece) == :buried(month))
+  left = Piece.all.filter(piece => month == cart_count - 1 and ending.fate(piece) == :left_standing)
+  [(walked, "walk"), (buried, "be buried"), (left, "be left standing")]
+    .filter(((pieces, _)) => not pieces.is_empty())
+    .map(((pieces, fate)) => "{capitalized(names.list(pieces))} would {fate}.")
+    .join(" ")
 }

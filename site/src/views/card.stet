@@ -10,7 +10,7 @@ import ./portrait { Portrait }
 import ./stake_card { StakeCard }
 
 pub view Card() {
-  <section class="sheet about" aria-label="Details" aria-live="polite" tabindex="-1">
+  <section id="card" class="sheet about" aria-label="Details" aria-live="polite" tabindex="-1">
     if game.picked is some(piece) { <Details piece={piece}/> } else { <Guide/> }
   </section>
 }
@@ -70,7 +70,9 @@ view Guide() {
     <p class="advice penciled">
       "You're planning. Choose a family or a thing, willing or not, then a plot to stake it on."
     </p>
-    <p>"A stake has a month, which its card can change. It loads nothing, and reserves nothing."</p>
+    <p>
+      "A stake loads nothing, and reserves nothing. Its card can change its month, and marks those that suit: it would go then, and stop no other."
+    </p>
   } else if game.entries.last() is some(entry) {
     <h2>{entry.month}</h2>
     <p><em>{entry.mood}</em></p>

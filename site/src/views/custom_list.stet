@@ -7,6 +7,7 @@ import ../rules/room
 import ../story/lore
 import ../story/names
 import ./portrait { Portrait }
+import ./standing_badge { StandingBadge }
 
 pub view CustomList() {
   live shown = if game.picked is some(piece) {
@@ -32,14 +33,7 @@ view Row(custom: Custom) {
     <header>
       <span aria-hidden="true" style.color={lore.of(custom).color}>"★"</span>
       <h3>{lore.of(custom).title}</h3>
-      <span
-        class="badge"
-        class.success={@standing is :kept | :merged}
-        class.warning={@standing == :parted}
-        class.danger={@standing is :lapsed(_)}
-      >
-        {lore.label(@standing)}
-      </span>
+      <StandingBadge standing={@standing}/>
     </header>
     <p>{lore.of(custom).practice}</p>
     <div class="needs">

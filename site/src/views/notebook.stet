@@ -1,25 +1,38 @@
-// The three records that are kept beside the map.
+// The three records that are kept beside the map, and the plan.
 import widgets/tabs
 import ../game
+import ../planning
 import ./custom_list { CustomList }
 import ./ledger { Ledger }
+import ./plan_sheet { PlanSheet }
 
 table Leaf  | label: Str {
   customs   | "Customs"
   chronicle | "Chronicle"
   ledger    | "Ledger"
+  plan      | "Plan"
 }
 
 pub view Notebook() {
-  var leaf = Leaf.customs
+  var chosen = Leaf.customs
+
+  // After the last cart, the plan is out of sight.
+  live leaves = Leaf.all.filter(leaf => leaf != :plan or not game.village.is_over())
+  live leaf = if @leaves.has(@chosen) { @chosen } else { Leaf.customs }
+
+  task open_the_plan {
+    run while planning.is_on
+
+    @chosen = :plan
+  }
 
   <section class="sheet notebook">
     <tabs.Tabs
       id="notebook"
       aria-label="Notebook"
-      items={Leaf.all}
+      items={@leaves}
       selected={@leaf}
-      on.select={@leaf = value}
+      on.select={@chosen = value}
     >
       view label(each) { {each.label} }
     </tabs.Tabs>
@@ -28,6 +41,7 @@ pub view Notebook() {
         :customs => <CustomList/>
         :chronicle => <Chronicle/>
         :ledger => <Ledger/>
+        :plan => <PlanSheet/>
       }
     </tabs.Panel>
   </section>

@@ -40,11 +40,7 @@ pub view StakeCard(outcome: Outcome) {
     </div>
     <footer>
       <small>
-        if @suitable.is_empty() {
-          "No month suits."
-        } else {
-          "✓ suits: it goes, and stops no other."
-        }
+        if @suitable.is_empty() { "No month suits." } else { "✓ marks a month that suits." }
       </small>
       <button class="link" on.click={planning.remove(@stake.piece)}>"Remove the stake"</button>
     </footer>
