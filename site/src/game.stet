@@ -3,10 +3,12 @@ import storage
 import widgets/dialog
 import widgets/toasts
 import ./motion
+import ./rules/forecast
 import ./rules/land { Plot }
 import ./rules/lava { Course }
 import ./rules/logbook { Logbook }
 import ./rules/pieces { Piece }
+import ./rules/plan { Plan }
 import ./story/chronicle
 import ./story/names
 import ./story/remarks
@@ -81,6 +83,12 @@ pub fn choose_plot(plot: Plot) {
   }
 
   if record(@saved.value, it => it.load(piece, plot)) { put_down() }
+}
+
+pub fn load_as_planned(plan: Plan) {
+  if not record(@saved.value, it => forecast.load_as_planned(edit it, plan)) { return }
+  put_down()
+  finish_trip()
 }
 
 pub fn unload(piece: Piece) { _ = record(@saved.value, it => it.unload(piece)) }

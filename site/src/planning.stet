@@ -55,11 +55,26 @@ pub fn set_month(piece: Piece, month: Month) {
 
 pub fn remove(piece: Piece) { _ = revise(@current, it => it.remove(piece)) }
 
+pub live has_load = @foreseen.going().any(stake => stake.month == game.village.month)
+
+// A tab that has fallen behind the plan only catches up, here too.
+pub fn follow() {
+  seen = copy @current
+  @saved.read_again()
+  if @current == seen { game.load_as_planned(seen) } else { _ = game.catch_up() }
+}
+
 pub action clear() {
   skip if running
 
   seen = @current
   detail = "Every stake is removed, even those of pieces that are loaded or settled."
-  is_sure = await dialog.confirm("Clear the plan?", detail: detail, accept: "Yes", decline: "No", is_destructive: true)
+  is_sure = await dialog.confirm(
+    "Clear the plan?",
+    detail: detail,
+    accept: "Yes",
+    decline: "No",
+    is_destructive: true,
+  )
   if is_sure { _ = revise(seen, it => it.clear()) }
 }

@@ -1,7 +1,8 @@
 import json
 import test_tabs { css, open_tab, role }
 import ./player { click_plot, flip_switch, load, open_game, stakes, text }
-import ./rules/games { play }
+import ./rules/forecast { best_plan }
+import ./rules/games { best_game, play }
 import ./rules/plan { plan_of, seed_plan }
 
 with test_tabs
@@ -139,4 +140,86 @@ test "with no room to save, planning goes on and loses no move" {
   load(tab, "The corn crib", "1 High Street")
   load(tab, "The stone cross", "2 High Street")
   expect stakes(tab) == seed_stakes[..2] and tab.is_visible("Unload the big drum")
+}
+
+test "loading as planned is offered just while one of this month's stakes would go" {
+  tab = open_game(plan: seed_plan())
+  load(tab, "The bell", "6 Low Street")
+  expect tab.is_disabled("Load as planned")
+  tab.click("Unload the bell")
+  load(tab, "The big drum", "6 Low Street")
+  tab.click("Load as planned")
+  expect tab.is_visible("6 Low Street: the big drum")
+  expect tab.is_visible("2 High Street: the stone cross") and tab.is_disabled("Load as planned")
+}
+
+test "a stake that missed its month stays behind, and goes again when the month is taken back" {
+  tab = open_game(book: play([[]]), plan: seed_plan())
+  tab.click(role(:tab, "Plan"))
+  tab.click("Load as planned")
+  expect tab.count(css(".load")) == 1 and tab.is_visible("Unload the corn crib")
+  expect text(tab, ".cost") == "The lava will bury the stone cross. Seed Blessing will lapse."
+  tab.click("Take back a month")
+  tab.click("Yes")
+  expect stakes(tab) == seed_stakes
+  expect text(tab, ".verdict") == "By this plan: 1 kept, 0 merged, 11 lapsed."
+}
+
+test "ten months of loading as planned end just as the tally said all along" {
+  set_time_limit(120s)
+  tab = open_game(plan: best_plan())
+  tab.click(role(:tab, "Plan"))
+  for _ in 0..10 {
+    for button in ["Load as planned", "Send the cart"] {
+      expect text(tab, ".verdict") == "By this plan: 8 kept, 4 merged, 0 lapsed."
+      tab.click(button)
+    }
+  }
+
+  expect tab.stored(:local, "logbook") == json.encode(best_game(:plaza))
+  expect text(tab, ".tally")
+    == "That's 12 things moved, 2 left standing and 3 buried, with 8 customs kept, 4 merged and 0 lapsed."
+}
+
+test "a tab that has fallen behind loads nothing as planned, and catches up" {
+  tab = open_game(plan: seed_plan())
+  tab.store(:local, "plan", json.encode(plan_of([(:drum, 0, 0), (:crib, 1, 1)])), is_heard: false)
+  tab.click("Load as planned")
+  expect tab.count(css(".load")) == 0 and stakes(tab).size == 2
+
+  tab.store(:local, "logbook", json.encode(play([[]])), is_heard: false)
+  tab.click("Load as planned")
+  expect tab.count(css(".load")) == 0 and text(tab, ".date") == "April 1943 · cart 2 of 10"
+}
+
+test "a stake is set, given a month and loaded by keyboard" {
+  tab = open_game()
+  tab.press_in(role(:switch, "Plan"), "space")
+  for target in ["The bell", "1 High Street", "March, which suits", "Load as planned"] {
+    tab.press_in(target, "enter")
+  }
+
+  tab.press("tab")
+  expect tab.is_visible("1 High Street: the bell") and tab.is_focused("Send the cart")
+}
+
+test "with or without a plan, the page says the same of all that's real" {
+  set_time_limit(120s)
+  months = each(0, 5, 10)
+  var said = List<Text>()
+  for plan in [Plan(), best_plan()] {
+    tab = open_game(book: play([[(:drum, 2)]], months: months), plan: plan)
+    tab.click("Don Fausto")
+    said.push(text(tab, ".outlook, .whereabouts, .advice, .reason, .customs, .tally"))
+    tab.close()
+  }
+
+  expect said[0] == said[1] and said[0].contains("Pear Quarrel")
+}
+
+test "the page survives random clicking while it's planning" {
+  set_time_limit(120s)
+  tab = open_game(book: play([[(:bell, 0)]]), plan: best_plan())
+  flip_switch(tab)
+  tab.run_random_steps(40)
 }

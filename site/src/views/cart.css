@@ -5,6 +5,7 @@
 .load :global(svg:not(.portrait)) { position: absolute; top: 1px; right: 1px; width: 0.8rem; height: 0.8rem; }
 .outlook { flex: 1 1 12rem; line-height: 1.25; }
 .outlook p { margin: 0; font-size: 0.92rem; }
+.actions { display: grid; gap: 0.3rem; }
 .cost { color: var(--lava); }
 .gain { margin-left: 0.5rem; color: var(--leaf); }
 

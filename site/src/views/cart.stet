@@ -1,6 +1,7 @@
 // The bar under the map, which shows this month's load and sends it.
 import icons { Icon }
 import ../game
+import ../planning
 import ../rules/village { cart_capacity }
 import ../story/names
 import ../story/remarks
@@ -30,8 +31,13 @@ pub view Cart() {
       <strong class="gain">{remarks.promise(game.village)}</strong>
       <p class="cost">{remarks.warning(game.village)}</p>
     </div>
-    <button class="primary" on.click={game.send_cart()}>
-      "Send the cart"<Icon name={icons.arrow_right}/>
-    </button>
+    <div class="actions">
+      <button class="small" disabled={not planning.has_load} on.click={planning.follow()}>
+        "Load as planned"
+      </button>
+      <button class="primary" on.click={game.send_cart()}>
+        "Send the cart"<Icon name={icons.arrow_right}/>
+      </button>
+    </div>
   </section>
 }
