@@ -30,6 +30,10 @@ svg.portrait { flex: none; width: var(--portrait, 3.2rem); height: auto; }
     justify-content: center;
   }
 
+  /* A long warning takes its room from the map. */
+  .stage { max-height: calc(100dvh - 3.9rem); }
+  .stage > .sheet { flex: none; }
+
   .margin { contain: size; min-height: calc(100dvh - 4.4rem); }
   .notebook { flex: 1; min-height: 9rem; }
 }

@@ -12,5 +12,6 @@
 @media (max-width: 600px) {
   .cart { justify-content: space-between; gap: 0.5rem; padding-inline: 0.6rem; }
   .bed { --portrait: 2.2rem; grid-template-columns: repeat(4, 2.4rem); }
+  .actions { gap: 0.5rem; }
   .outlook { order: 1; flex-basis: 100%; }
 }

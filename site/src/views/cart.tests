@@ -1,5 +1,5 @@
-import test_tabs { css }
-import ../player { open_game, text }
+import test_tabs { css, role }
+import ../player { open_game, stakes, text }
 import ../rules/games { play }
 import ../rules/land { Plot }
 import ../rules/pieces { Piece }
@@ -44,4 +44,35 @@ test "a long warning fits on one screen of a phone, together with the button tha
   tab.tap("Send the cart")
   tab.tap("Send it empty")
   expect text(tab, ".date") == "New Year, 1944"
+}
+
+// A save from before there were plans.
+const old_save =
+  `{"course":"plaza","trips":[[{"piece":"drum","plot":0}],[],[],[],[],[],[],[],[]],"cart":[]}`
+
+test "an older save opens as the same village, with no stakes" {
+  tab = open_game()
+  tab.store(:local, "logbook", old_save)
+  tab.reload()
+  expect text(tab, ".date") == "December 1943 · cart 10 of 10" and stakes(tab).is_empty()
+  expect tab.is_visible("1 High Street: the big drum") and tab.count(css(".toast")) == 0
+  expect text(tab, ".cost").ends_with("Bride's Blue and Radio Night will lapse.")
+}
+
+test "in a short window, the map shrinks to keep a long warning in view with the button" {
+  set_time_limit(120s)
+  book = each(play([[(:drum, 0)]], months: 9), play(costly_trips, course: :orchards))
+  tab = open_game(book: book)
+  for (width, height) in [(1366, 650), (1280, 720), (1024, 600)] {
+    tab.resize(width, height)
+    for part in [css(".cost"), role(:button, "Send the cart"), css("h1")] {
+      box = tab.bounding_box(part)
+      expect box.y >= 0.0 and box.y + box.height <= F64(height)
+    }
+
+    // All of the map still shows, and it isn't squashed.
+    (map, frame) = (tab.bounding_box(css("#land")), tab.bounding_box(css(".frame")))
+    expect map.height < frame.height + 1.0 and map.width < frame.width + 1.0
+    expect (map.height - map.width * 760.0 / 1200.0).abs() < 1.0 and map.height > 200.0
+  }
 }

@@ -4,6 +4,7 @@ header { display: flex; align-items: baseline; justify-content: space-between; g
 h3, h4 { margin: 0; font-size: 1.02rem; }
 h4 { font-size: 0.95rem; }
 p, .carried { margin: 0; font-size: 0.92rem; line-height: 1.25; }
+.blank { padding-bottom: 0.4rem; }
 .month, .part { display: grid; gap: 0.2rem; padding-block: 0.35rem; border-top: 1px solid #e3d3b0; }
 ul { display: grid; gap: 0.4rem; margin: 0 0 0.8rem; padding: 0; list-style: none; }
 li { margin: 0; }

@@ -22,7 +22,7 @@ pub view PlanSheet() {
     }
   </div>
   if planning.foreseen.outcomes.is_empty() {
-    <p class="muted">"There are no stakes. With Plan on, choose a piece and then a plot."</p>
+    <p class="blank muted">"There are no stakes. With Plan on, choose a piece and then a plot."</p>
   }
   for month in 0..cart_count { <MonthRows month={month}/> }
   <h3 class="part">"How the customs would end"</h3>

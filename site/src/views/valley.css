@@ -1,4 +1,4 @@
-.frame { position: relative; aspect-ratio: 1200 / 760; border-radius: 8px; overflow: hidden; }
+.frame { position: relative; container-type: size; min-height: 10rem; aspect-ratio: 1200 / 760; border-radius: 8px; overflow: hidden; }
 
 .frame.planning { outline: 3px dashed #9cc4f5; outline-offset: 1px; }
 
@@ -6,8 +6,8 @@
   .frame.moving { aspect-ratio: 1; }
 }
 
-/* The frame fits itself to its picture, so the map asks for more room than it can have. */
-.valley { position: relative; width: 100vw; max-width: 100%; aspect-ratio: 1200 / 760; }
+/* The map is as large as fits in its frame, which a long warning can make shorter. */
+.valley { position: relative; width: min(100cqw, 100cqh * 1200 / 760); aspect-ratio: 1200 / 760; }
 .valley :global(canvas) { position: absolute; inset: 0; width: 100%; height: 100%; }
 
 .target {
