@@ -3,6 +3,7 @@ import widgets/toasts
 import widgets/tooltips
 import ./game
 import ./rules/logbook { Logbook }
+import ./rules/plan { Plan }
 import ./views/card { Card }
 import ./views/cart { Cart }
 import ./views/guided_tour { Ending, Speech, Steps }
@@ -15,6 +16,9 @@ import ./walk
 claim before Logbook.take_back(book) {
   book.village().cargo().is_empty() or dialog.confirm returned true
 }
+
+// The plan is never cleared without a yes.
+claim before Plan.clear(_) { dialog.confirm returned true }
 
 view Page() {
   <main class="page light" on.keydown.escape={game.put_down()}>

@@ -73,7 +73,9 @@ pub fn note_staked() { @is_just_staked = true }
 
 pub fn put_down() { @picked = none }
 
-pub fn ask_for_a_piece() { toasts.show("First choose a family or a thing in the old village.") }
+pub fn ask_for_a_piece() {
+  toasts.show("First choose a family or a thing in the old village.")
+}
 
 pub fn choose_plot(plot: Plot) {
   if @village.holder(plot) is some(holder) { return pick(holder) }

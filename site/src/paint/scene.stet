@@ -26,8 +26,12 @@ pub data Scene {
 // The piece that's picked, if choosing a free plot would load or stake it.
 pub fn Scene.placing(self) -> Piece? {
   piece = try @picked
-  can_place =
-    if @is_planning { @village.fate(piece) == :at_home } else { @village.refusal(piece) is none }
+  can_place = if @is_planning {
+    @village.fate(piece) == :at_home
+  } else {
+    @village.refusal(piece) is none
+  }
+
   if can_place { piece } else { none }
 }
 

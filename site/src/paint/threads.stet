@@ -84,8 +84,10 @@ const diamond = "M0 -9L7 0L0 9L-7 0Z"
 // A free plot gets a star for each custom that it would help, and a diamond for each blend.
 pub fn paint_hints(pen: Pen, village: Village, piece: Piece, stakes: [Stake]) {
   for plot in land.plots() {
-    hints = prospects.helped(village, piece, plot, stakes: stakes).map(it => (star, lore.of(it).color))
-      + prospects.blended(village, piece, plot, stakes: stakes).map(it => (diamond, lore.of_blend(it).color))
+    hints = prospects.helped(village, piece, plot, stakes: stakes)
+        .map(it => (star, lore.of(it).color))
+      + prospects.blended(village, piece, plot, stakes: stakes)
+        .map(it => (diamond, lore.of_blend(it).color))
     for i, (shape, color) in hints {
       across = 19.0 * (F64(i) - F64(hints.size - 1) / 2.0)
       placed(pen, feet(land.center(plot)).plus(across, -6.0), 1.0, () => {

@@ -76,7 +76,7 @@ fn load_all(take village: Village, loads: [Load]) -> Village {
 }
 
 // A load that the rules refuse stays behind.
-fn loaded(take village: Village, load: Load) -> Village {
+pub fn loaded(take village: Village, load: Load) -> Village {
   claim never panics
   claim terminates
   claim if (old village).accepts(load.piece, load.plot) {
@@ -114,6 +114,7 @@ pub fn Logbook.load(edit self, piece: Piece, plot: Plot) {
   }
 
   claim every other: Piece { other == piece or @today().fate(other) == before.fate(other) }
+  claim @today() == loaded(before, Load { piece, plot })
 
   var village = @village()
   village.load(piece, plot) catch _ { return }

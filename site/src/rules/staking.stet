@@ -29,6 +29,11 @@ fn with_stake(take plan: Plan, stake: Stake) -> Plan {
 
 // Stakes a piece at home on a free plot, or moves its stake there. Otherwise it does nothing.
 pub fn place(edit plan: Plan, today: Village, piece: Piece, plot: Plot) {
+  // No other stake that the player can see is lost or changed.
+  claim every other in old plan.stakes {
+    if other.piece != piece and today.fate(other.piece) == :at_home { plan.stakes.has(other) }
+  }
+
   if today.fate(piece) != :at_home or today.holder(plot) is not none { return }
   if plan.awake(today).any(stake => stake.plot == plot) { return }
 

@@ -4,7 +4,12 @@ import ../planning
 pub view PlanSwitch() {
   <div class="mode" class.on={planning.is_on}>
     <label>
-      <input type="checkbox" role="switch" checked={planning.is_on} on.change={planning.turn(checked)}/>
+      <input
+        type="checkbox"
+        role="switch"
+        checked={planning.is_on}
+        on.change={planning.turn(checked)}
+      />
       "Plan"
     </label>
     if planning.is_on { <span class="notice">"Staking, not loading"</span> }
