@@ -35,24 +35,5 @@ pub proof fn refusal_lasts(partial: Village, full: Village, piece: Piece, plot: 
     partial.accepts(piece, plot)
   }
 
-  if piece.owner is some(family) {
-    count_same(
-      family.heeds,
-      other => full.fates[Int(other.piece)] is :moved(_, _) | :walked(_),
-      other => partial.fates[Int(other.piece)] is :moved(_, _) | :walked(_),
-    )
-  }
-
   sum_le(Piece.all, it => burden(it, partial.fates[Int(it)]), it => burden(it, full.fates[Int(it)]))
-}
-
-pub proof fn fates_make_the_village(one: Village, other: Village) {
-  require one.lava == other.lava and one.month == other.month
-  require every piece: Piece { one.fate(piece) == other.fate(piece) }
-
-  claim one == other
-
-  prove every i in 0..Piece.all.size {
-    one.fate(Piece.all[i]) == other.fate(Piece.all[i]) and Int(Piece.all[i]) == i
-  }
 }
