@@ -1,6 +1,7 @@
 // The picture has two layers. The land is painted only when its Scene changes, and the air, which
 // has whatever never stops moving, on every frame.
 import ../rules/forecast { Outcome }
+import ../rules/land
 import ../rules/lava { days_in_month }
 import ../rules/pieces { Piece }
 import ../rules/plan { Stake }
@@ -52,6 +53,9 @@ pub fn Scene.paint_land(self, pen: Pen) {
   threads.paint_circles(pen, circles)
   if @picked is some(piece) { threads.paint_ties(pen, @village, piece) }
   if @picked is some(piece) { marks.paint_halo(pen, @village.site(piece)) }
+  if @counted_stakes().first_where(it => it.piece == @picked) is some(stake) {
+    marks.paint_halo(pen, land.center(stake.plot))
+  }
 
   settlement.paint_shells(pen, @village, @trip)
   threads.paint_bunting(pen, circles)

@@ -85,6 +85,13 @@ test "a stake is drawn in pencil with its month, in red if it fails, and not whi
   expect label_color(tab, 799, 265) != pencil and color(tab, 799 - 2, 265 - 8).b < 180
 }
 
+test "while planning, the stake of the piece that's picked is ringed" {
+  tab = open_game(plan: plan_of([(:bell, 0, 0), (:oven, 2, 0)]))
+  flip_switch(tab)
+  tab.click("The bell")
+  expect color(tab, 799 - 38, 265).g < 120 and color(tab, 955 - 38, 265).g > 150
+}
+
 test "the weights of the pieces at home are shown only while planning" {
   tab = open_game()
   load(tab, "The big drum", "6 Low Street")
