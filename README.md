@@ -34,7 +34,7 @@ new game, or an empty plan.
 
 ## The rules
 
-The claims are in `site/src/rules`, but for one in `site/src/app.stet`, and their longer lemmas are in
+The claims are in `site/src/rules`, but for two in `site/src/app.stet`, and their longer lemmas are in
 `rules/proofs`. They hold for any lava that stays west of the river, and for calls that return. They
 measure distances and weigh the cart by their own arithmetic. They take the tables of pieces,
 families, customs and plots as given.
@@ -131,14 +131,16 @@ chronicle, ledger and tour, though it's proved which customs are found to be new
 lapsed; playing by keyboard, or in two tabs; that the tour's picture has all that the guide points
 out; and that each course has a game in which no custom lapses. Tests read back a few pixels of the
 map, for the bell, the church, the lava and its forecast, a hut, the countdowns, a family's alarm, a
-hint and a kept custom. The rest of the drawing was checked by eye.
+hint, a kept custom, a stake and a weight. The rest of the drawing was checked by eye.
 
 ## The plan
 
 **A stake gives a piece a plot and a month.** Any piece at home can be staked on a free plot, willing
 or not. A piece or a plot has one stake at most. Changing a stake's plot keeps its month and its turn.
 Its card can remove it, or give it any month from this one to December, where it takes the last turn.
-Choosing the month that it already has changes nothing.
+Choosing the month that it already has changes nothing. It's proved that no piece or plot has two
+stakes, and that staking one piece never removes or changes another's stake that's awake. The rest of
+this rule and the next two are only tested.
 
 **A month suits a stake** if it would go then, without stopping another that now goes. A new stake
 gets the latest that suits, or else the month when the lava reaches its piece, or else December.
@@ -153,12 +155,28 @@ the cart will be too full, or its plot is taken. "Load as planned" adds this mon
 go, and unloads nothing. If you only do that and send the cart, each month, every piece and custom
 ends as the forecast said.
 
+It's proved, for any plan and any logbook, that:
+
+- The forecast's ending is the village that the game's own loading and sending would leave. It's the
+  same after loading as planned, and after then sending the cart, and at the end it's the real one.
+- Each stake that's awake is in the forecast, and none that sleeps. One that's said to go ends on its
+  plot in its month, and one that's said to fail is never carried.
+- Loading as planned gives this month's stakes their turns, unloads nothing, and changes no plot on
+  the cart.
+
+Which reason a failure is given is only tested, against a carter who loads each stake by hand. So is
+that the map, the card and the Plan tab show what the forecast found, and when the button is disabled.
+
 **Planning changes nothing real.** No fate, agreement, refusal, warning, standing or tour depends on a
 stake, and a stake reserves nothing. Only while the switch is on do the map's stars and diamonds count
-stakes on free plots as placed, even those that fail.
+stakes on free plots as placed, even those that fail. The plan is saved apart from the logbook, and
+the village is rebuilt from the logbook alone, so the claims above hold whatever is staked. That
+staking leaves the logbook alone is only tested, and so are the hints.
 
 **The plan lasts** through taking back a month and beginning again, and is out of sight after the last
-cart. "Clear the plan" asks first, and removes sleeping stakes too.
+cart. "Clear the plan" asks first, and removes sleeping stakes too. It's proved that the button's
+clearing needs a yes, by Stet's experimental model of a page. The rest, and that all of the plan works
+by keyboard, on a phone and in two tabs, is only tested.
 
 The ticket left these open, and they were decided so:
 
@@ -171,9 +189,10 @@ The ticket left these open, and they were decided so:
 ## The code
 
 In `site/src`, `rules/` has the game, with no vars or views. `story/` puts it into words, `paint/`
-draws it, and `views/` is the page. `game.stet` and `walk.stet` hold the state. Only the player's
-choices are saved, and the village is rebuilt from them by the rules.
+draws it, and `views/` is the page. `game.stet`, `planning.stet` and `walk.stet` hold the state. Only
+the player's choices and stakes are saved, and the village and the forecast are rebuilt from them.
 
 The page uses Stet's look, icons, dialog, toasts, tooltips, tabs, data table and zoomable frame. It
 leaves out extra/undo, since the saved list of trips is already a history, and lasts through a
-reload. It leaves out widgets/shortcuts, since Escape is its only shortcut.
+reload. It leaves out widgets/shortcuts, since Escape is its only shortcut. The Plan tab
+isn't a data table, since it's a list of months with sentences between, and has nothing to sort.
