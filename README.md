@@ -24,6 +24,9 @@ one has only been tried in Chromium. The village is invented, after the story of
 
 To try the whole move first, turn on "Plan". Choosing a piece and a plot then sets a stake, and loads
 nothing. The Plan tab says how it would all end, and "Load as planned" follows it a month at a time.
+While you plan, the map marks each piece at home that has no stake.
+
+If two pieces are the wrong way round, press "Trade plots" on one's card, and choose the other's plot.
 
 Tab and Enter reach everything on the map, which moves to follow Tab when it's zoomed in. Escape puts
 a piece down. You can take back a month, or begin again with the lava on one of three courses.
@@ -185,6 +188,34 @@ The ticket left these open, and they were decided so:
 - A piece stays picked once it's staked, so that its card shows the month that it got.
 - While planning, a piece on the cart can't be staked or sent to another plot. Choosing a plot that's
   both staked and taken picks the stake's piece.
+
+## Trading plots
+
+**Two pieces that are bound for plots can trade them.** A piece is *bound* for a plot if it's on the
+cart, or has a stake that's awake. Each gets the plot that the other had, and the first stays picked.
+A stake keeps its month and its turn, and the cart carries what it carried, even when it's full.
+
+**A trade is made whole or not at all, and moves no third piece.** Where it can't be made, a message
+says why, and nothing changes.
+
+**Trading the same two again puts everything back as it was.**
+
+**While you choose,** the card says so, and the map marks the plots that you can trade with. The
+button calls the trade off, and so does the piece's own plot, or an empty one. Escape, picking a piece
+or any other move calls it off too, and then does what it always does.
+
+The ticket left these open, and they were decided so:
+
+- Planning still changes nothing real, so a piece on the cart trades only with Plan off. Two stakes
+  trade with it on or off, even if one's plot is taken.
+- With Plan off, a stake can trade with a load. That's refused if a third piece has taken the stake's
+  plot, or has a stake on the load's, even one that sleeps. It's also refused if the browser can't
+  save both the game and the plan.
+- A trade between two loads leaves the plan alone. In one with a stake, the load's own sleeping stake
+  goes along with it, if that was on the same plot.
+- On a plot that's both staked and taken, a stake trades with the stake, and a load with the load.
+- After a refusal you're still choosing. Flipping the Plan switch calls a trade off, and so does a
+  move in another tab.
 
 ## The code
 
