@@ -39,7 +39,7 @@ svg.portrait { flex: none; width: var(--portrait, 3.2rem); height: auto; }
 }
 
 /* The zoom buttons go in the sky, where they hide nothing. */
-.frame .zoomable-buttons { inset: 0.5rem 0.5rem auto auto; }
+.frame .zoomable-buttons { inset: 0.5rem var(--control-inset) auto auto; }
 
 /* A plot's tooltip lies over the plots below it, which still have to take a click. */
 .tip { pointer-events: none; }

@@ -1,11 +1,11 @@
 .mode {
   position: absolute;
-  inset: 0.5rem auto auto 0.5rem;
+  inset: 0.5rem auto auto var(--control-inset);
   z-index: 1;
   display: flex;
   align-items: center;
   gap: 0.6rem;
-  max-width: calc(100% - 8.5rem);
+  max-width: calc(100% - 7.5rem - 2 * var(--control-inset));
   padding-inline: 0.6rem;
   border-radius: 6px;
   background: var(--paper);
