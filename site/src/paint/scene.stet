@@ -41,6 +41,14 @@ pub fn Scene.counted_stakes(self) -> List<Stake> {
   if @is_planning { @outcomes.map(outcome => outcome.stake) } else { [] }
 }
 
+// The pieces at home that the plan leaves out. They're marked only while planning.
+pub fn Scene.unstaked(self) -> List<Piece> {
+  if not @is_planning { return [] }
+  Piece.all.filter(piece => {
+    @village.fate(piece) == :at_home and @outcomes.all(it => it.stake.piece != piece)
+  })
+}
+
 fn Scene.day(self) -> F64 {
   (F64(@village.month - 1) + journey.flowing(@trip)) * F64(days_in_month)
 }
@@ -67,6 +75,7 @@ pub fn Scene.paint_land(self, pen: Pen) {
   if @placing() is some(piece) { threads.paint_hints(pen, @village, piece, @counted_stakes()) }
   if @trip == 1.0 { marks.paint_badges(pen, @village) }
   if @is_planning { stakes.paint_weights(pen, @village) }
+  for piece in @unstaked() { stakes.paint_no_stake(pen, piece) }
 }
 
 fn Scene.paint_ground(self, pen: Pen) {

@@ -12,6 +12,7 @@ import ./settlement { feet }
 const pencil = "#24508f"
 const tracing = "#e4eefb"
 const red_pencil = "#c01f12"
+const purple_pencil = "#9c1fb0"
 const white = "#ffffff"
 const sketch_scale = 0.75
 
@@ -61,6 +62,14 @@ fn paint_month(pen: Pen, month: Int, color: Str, has_failed: Bool) {
       stroke(pen, color, 3.0, "M-36 -5l10 10m0 -10l-10 10")
     }
   })
+}
+
+// This takes the one corner that the lock, the countdown and the weight leave free.
+pub fn paint_no_stake(pen: Pen, piece: Piece) {
+  at = spot(piece.home).plus(-29.0, 5.0)
+  oval(pen, white, at, 13.0, 13.0)
+  oval(pen, purple_pencil, at, 11.0, 11.0)
+  write(pen, "?", at.plus(0.0, 6.0), "bold 18px", white, halo: "transparent")
 }
 
 pub fn paint_weights(pen: Pen, village: Village) {

@@ -9,3 +9,4 @@ h2, p { margin: 0; }
 .legend span { display: flex; align-items: center; gap: 0.3rem; }
 .countdown { width: 1.15rem; border-radius: 50%; background: #ffc24a; color: #3b2a20; text-align: center; }
 .heft { width: 1.3rem; background: var(--pencil); color: #fff; text-align: center; clip-path: polygon(17% 0, 83% 0, 100% 100%, 0 100%); }
+.unstaked { width: 1.15rem; border-radius: 50%; background: #9c1fb0; color: #fff; text-align: center; }

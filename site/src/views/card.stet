@@ -94,7 +94,10 @@ view Guide() {
     <p class="legend muted">
       <span><b class="countdown">"2"</b>" carts until the lava"</span>
       <span><Icon name={icons.lock}/>" hasn't agreed to go"</span>
-      if planning.is_on { <span><b class="heft">"2"</b>" its weight"</span> }
+      if planning.is_on {
+        <span><b class="heft">"2"</b>" its weight"</span>
+        <span><b class="unstaked">"?"</b>" has no stake"</span>
+      }
     </p>
   }
 }

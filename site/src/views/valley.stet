@@ -77,7 +77,7 @@ view Targets() {
       <Target
         at={point}
         aria-label={names.title(piece)}
-        aria-description={weight_note(piece)}
+        aria-description={planning_note(piece)}
         aria-pressed={game.picked == piece}
         on.click={game.pick(piece)}
       />
@@ -95,12 +95,10 @@ view Targets() {
 }
 
 // Says in words what the map shows while planning.
-fn weight_note(piece: Piece) -> Text? {
-  if planning.is_on and game.village.fate(piece) == :at_home {
-    "Weight {piece.weight}"
-  } else {
-    none
-  }
+fn planning_note(piece: Piece) -> Text? {
+  if not planning.is_on or game.village.fate(piece) != :at_home { return none }
+  weight = "Weight {piece.weight}"
+  if @scene.unstaked().has(piece) { "{weight}. No stake" } else { weight }
 }
 
 fn plot_label(plot: Plot) -> Text {

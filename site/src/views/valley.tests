@@ -2,7 +2,7 @@ import test_tabs { BrowserTab, css, role, wait }
 import ../player { color, flip_switch, load, open_game, stakes }
 import ../rules/games { play }
 import ../rules/land
-import ../rules/plan { plan_of }
+import ../rules/plan { plan_of, seed_plan }
 
 with test_tabs
 
@@ -99,7 +99,34 @@ test "the weights of the pieces at home are shown only while planning" {
   expect tab.attribute("The bell", "aria-description") is none
   flip_switch(tab)
   expect rgb(tab, 270 + 23, 492 + 13) == pencil and rgb(tab, 228 + 23, 708 + 13) != pencil
-  expect tab.attribute("The bell", "aria-description") == "Weight 4"
+  expect tab.attribute("The bell", "aria-description") == "Weight 4. No stake"
+}
+
+// This looks at the edge of the question mark's badge, for the piece at x, y.
+fn has_query(tab: BrowserTab, x: Int, y: Int) -> Bool { rgb(tab, x - 37, y + 5) == 0x9c1fb0 }
+
+test "while planning, each piece at home that has no stake is marked" {
+  set_time_limit(120s)
+  tab = open_game(plan: seed_plan())
+  unstaked = css(".target[aria-description$='No stake']")
+  flip_switch(tab)
+  expect tab.count(unstaked) == 22 and has_query(tab, 402, 414) and not has_query(tab, 266, 350)
+  expect tab.attribute("The corn crib", "aria-description") == "Weight 3"
+  tab.click("The corn crib")
+  tab.click("Remove the stake")
+  expect tab.count(unstaked) == 23
+  expect tab.attribute("The corn crib", "aria-description") == "Weight 3. No stake"
+  flip_switch(tab)
+  expect tab.count(unstaked) == 0 and not has_query(tab, 402, 414)
+}
+
+test "a piece that's loaded or settled isn't marked as having no stake, nor one whose stake fails" {
+  var book = play([[(:drum, 9)]])
+  book.load(:hives, 10)
+  tab = open_game(book: book, plan: seed_plan())
+  flip_switch(tab)
+  expect tab.count(css(".target[aria-description$='No stake']")) == 20
+  expect not has_query(tab, 402, 414)
 }
 
 test "the cart takes a while to cross" {
