@@ -31,6 +31,11 @@ pub fn Point.paces_to(self, other: Point) -> Int {
 // A place on the new site, with room for one family or one thing.
 pub type Plot = Int where 0 <= it < plot_count
 
+// Where a plot's piece goes when two plots are swapped.
+pub fn swapped(plot: Plot, one: Plot, other: Plot) -> Plot {
+  if plot == one { other } else if plot == other { one } else { plot }
+}
+
 pub const church = Point(322, 424)
 pub const spring = Point(955, 397)
 

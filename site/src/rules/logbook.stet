@@ -136,6 +136,20 @@ pub fn Logbook.unload(edit self, piece: Piece) {
   proof cargo_replays(@month_start(), before, @cart)
 }
 
+// Any load that's bound for either plot is sent to the other. Nothing gets on or off.
+pub fn Logbook.swap_plots(edit self, one: Plot, other: Plot) {
+  spec before = (old self).today()
+  claim @course == old @course and @trips == old @trips
+  claim every piece: Piece {
+    @today().fate(piece) == before.fate(piece).swapped(one, other)
+  }
+
+  var village = @village()
+  village.swap_plots(one, other)
+  @cart = manifest(village)
+  proof cargo_replays(@month_start(), village, @cart)
+}
+
 // What's really on the cart. A saved cart may also list loads that the rules refuse, and those must
 // not get on once there's room.
 fn manifest(village: Village) -> List<Load> {

@@ -14,6 +14,17 @@ test "a load can be moved to another plot, or taken off" {
   expect book == Logbook {}
 }
 
+test "two plots are swapped on a full cart, and its third load stays as it is" {
+  var book = play([[(:cross, 1)]])
+  for (piece, plot) in [(Piece.rangels, 31), (:grindstone, 6), (:drum, 26)] {
+    book.load(piece, plot)
+  }
+
+  book.swap_plots(31, 6)
+  expect book.village().cargo().map(piece => book.village().fate(piece))
+    == [Fate.on_cart(6), :on_cart(31), :on_cart(26)]
+}
+
 test "taking back a month puts its load back on the cart" {
   var book = play([[(:cross, 0)]])
   book.load(:hives, 1)
@@ -59,6 +70,12 @@ test "a refused load in a save doesn't climb on when another is taken off" {
   var book = Logbook { cart: [Load { piece: :bell, plot: 0 }, Load { piece: :cross, plot: 1 }] }
   book.unload(:bell)
   expect book.village().cargo().is_empty()
+}
+
+test "a refused load in a save doesn't climb on when its plot is swapped" {
+  var book = Logbook { cart: [Load { piece: :drum, plot: 0 }, Load { piece: :hives, plot: 0 }] }
+  book.swap_plots(0, 1)
+  expect book.cart == [Load { piece: :drum, plot: 1 }]
 }
 
 test "a month is taken back even if a save has more trips than there are carts" {

@@ -49,6 +49,11 @@ pub fn Plan.set_plot(edit self, piece: Piece, plot: Plot) {
     .map(stake => if stake.piece == piece { Stake { ..stake, plot } } else { stake })
 }
 
+// Any stake on either plot goes to the other, and keeps its month and its turn.
+pub fn Plan.swap_plots(edit self, one: Plot, other: Plot) {
+  @stakes = @stakes.map(stake => Stake { ..stake, plot: land.swapped(stake.plot, one, other) })
+}
+
 // A stake that has the month already keeps its turn.
 pub fn Plan.set_month(edit self, piece: Piece, month: Month) {
   stake = @stake_of(piece) else return

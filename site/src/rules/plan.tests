@@ -16,6 +16,14 @@ test "a new plot keeps a stake's month and turn" {
   expect plan == plan_of([(:crib, 0, 1), (:cross, 31, 0), (:rangels, 6, 2)])
 }
 
+test "swapping two plots keeps each stake's month and turn, and one plot may be empty" {
+  var plan = seed_plan()
+  plan.swap_plots(0, 6)
+  expect plan == plan_of([(:crib, 6, 1), (:cross, 1, 0), (:rangels, 0, 2)])
+  plan.swap_plots(31, 1)
+  expect plan == plan_of([(:crib, 6, 1), (:cross, 31, 0), (:rangels, 0, 2)])
+}
+
 test "a new month gives a stake the last turn, and the same month doesn't" {
   var plan = seed_plan()
   plan.set_month(:crib, 1)

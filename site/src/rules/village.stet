@@ -37,6 +37,10 @@ pub fn Fate.plot(self) -> Plot? {
   }
 }
 
+pub fn Fate.swapped(self, one: Plot, other: Plot) -> Fate {
+  if self is :on_cart(plot) { :on_cart(land.swapped(plot, one, other)) } else { self }
+}
+
 // The month in which a fate was settled. Nothing is left standing until the last.
 pub spec fn Fate.month(self) -> Int? {
   match self {
@@ -326,6 +330,16 @@ pub fn Village.load(edit self, piece: Piece, plot: Plot) {
     it => burden(it, before[Int(it)]),
     it => burden(it, @fates[Int(it)]),
   )
+}
+
+// Any load that's bound for either plot is sent to the other.
+pub fn Village.swap_plots(edit self, one: Plot, other: Plot) {
+  require Piece.all.all(piece => @fate(piece) is not :moved(plot, _) or (plot != one and plot != other))
+
+  claim @month == old @month
+  claim every piece: Piece { @fate(piece) == (old @fate(piece)).swapped(one, other) }
+
+  @fates = @fates.map(fate => fate.swapped(one, other))
 }
 
 // The cart crosses first, and then the lava has its month.
