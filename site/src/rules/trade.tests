@@ -1,0 +1,107 @@
+import ./forecast { Failure, Forecast, Sketch }
+import ./games { play }
+import ./plan { plan_of, seed_plan }
+
+// Loads the cart of a game, and doesn't send it.
+pub fn with_loads(take book: Logbook, loads: List<(Piece, Plot)>) -> Logbook {
+  for (piece, plot) in loads { book.load(piece, plot) }
+  expect book.cart.size == loads.size
+  book
+}
+
+fn march(loads: List<(Piece, Plot)>) -> Logbook { with_loads(play([]), loads) }
+
+fn traded(
+  take book: Logbook,
+  take plan: Plan,
+  one: Piece,
+  other: Piece,
+  is_planning: Bool = false,
+) -> (Logbook, Plan) {
+  make(edit book, edit plan, one, other, is_planning)
+  (book, plan)
+}
+
+test "two stakes trade plots, and the one that had the later turn still fails" {
+  before = plan_of([(:crib, 0, 1), (:rangels, 6, 2), (:cross, 1, 1)])
+  (book, plan) = traded(play([]), before, :crib, :cross, is_planning: each(true, false))
+  expect book == play([]) and plan == plan_of([(:crib, 1, 1), (:rangels, 6, 2), (:cross, 0, 1)])
+  expect Forecast(book.village(), plan).outcome_of(:cross)?.failure == Failure.cart_full
+}
+
+test "two stakes trade even if one's plot is taken, and its holder stays" {
+  book = march([(:drum, 1)])
+  expect traded(book, seed_plan(), :crib, :cross)
+    == (book, plan_of([(:crib, 1, 1), (:cross, 0, 0), (:rangels, 6, 2)]))
+}
+
+test "two loads trade on a full cart, and leave the plan alone" {
+  expect traded(march([(:cross, 1), (:rangels, 0)]), seed_plan(), :cross, :rangels)
+    == (march([(:cross, 0), (:rangels, 1)]), seed_plan())
+}
+
+test "a stake trades with a load, whose sleeping stake goes along only from the same plot" {
+  expect traded(march([(:cross, 1)]), seed_plan(), :crib, :cross)
+    == (march([(:cross, 0)]), plan_of([(:crib, 1, 1), (:cross, 0, 0), (:rangels, 6, 2)]))
+  expect traded(march([(:cross, 31)]), seed_plan(), :cross, :crib)
+    == (march([(:cross, 0)]), plan_of([(:crib, 31, 1), (:cross, 1, 0), (:rangels, 6, 2)]))
+}
+
+test "each obstacle is named, and then nothing changes" {
+  book = with_loads(play([[(:cross, 9)]]), [(:drum, 1), (:hives, 6), (:grindstone, 31)])
+  (one, other, is_planning, found) = each(
+    (Piece.crib, Piece.cross, false, Obstacle.not_bound(:cross)),
+    (Piece.bell, Piece.crib, false, Obstacle.not_bound(:bell)),
+    (Piece.drum, Piece.hives, true, Obstacle.planning),
+    (Piece.crib, Piece.grindstone, true, Obstacle.planning),
+    (Piece.rangels, Piece.grindstone, false, Obstacle.taken(:hives, 6)),
+    (Piece.crib, Piece.hives, false, Obstacle.staked(:rangels, 6)),
+    (Piece.drum, Piece.crib, false, Obstacle.staked(:cross, 1)),
+  )
+  expect obstacle(book.village(), seed_plan(), one, other, is_planning) == found
+  expect traded(book, seed_plan(), one, other, is_planning: is_planning) == (book, seed_plan())
+}
+
+test "on a plot that's staked and taken, a stake meets the stake and a load meets the holder" {
+  (today, plan) = (march([(:drum, 1), (:hives, 31)]).village(), seed_plan())
+  expect partner(today, plan, :crib, 1) == :cross and partner(today, plan, :hives, 1) == :drum
+  expect partner(today, plan, :cross, 1) is none and partner(today, plan, :drum, 1) is none
+  expect open_plots(today, plan, :crib, false) == [1, 6, 31]
+  expect open_plots(today, plan, :crib, true) == [1, 6]
+  expect open_plots(today, plan, :hives, false) == [0, 1, 6]
+  expect open_plots(today, plan, :hives, true).is_empty()
+}
+
+test "a plot with only a sleeping stake is empty" {
+  expect partner(march([(:cross, 31)]).village(), seed_plan(), :crib, 1) is none
+}
+
+// Where the map shows each piece going, or gone.
+fn plots_shown(book: Logbook, plan: Plan) -> List<Plot?> {
+  today = book.village()
+  var plots = Piece.all.map(piece => today.fate(piece).plot())
+  for stake in plan.awake(today) { plots[Int(stake.piece)] = stake.plot }
+  plots
+}
+
+test "each open plot trades just two pieces, and their old plot trades them back" (sketch: Sketch) {
+  (book, plan) = (sketch.book(), sketch.plan())
+  today = book.village()
+  for one in today.cargo() + plan.awake(today).map(it => it.piece).filter(it => Int(it) % 8 == 0) {
+    here = destination(today, plan, one) else panic("it's bound")
+    for plot in open_plots(today, plan, one, false) {
+      other = partner(today, plan, one, plot) else panic("the plot is open")
+      (new_book, new_plan) = traded(book, plan, one, other)
+      var expected = plots_shown(book, plan)
+      expected.swap(Int(one), Int(other))
+      expect plots_shown(new_book, new_plan) == expected and expected[Int(one)] == plot
+      expect new_book.village().cargo() == today.cargo()
+      expect new_plan.stakes.map(it => (it.piece, it.month))
+        == plan.stakes.map(it => (it.piece, it.month))
+
+      expect partner(new_book.village(), new_plan, one, here) == other
+      expect partner(new_book.village(), new_plan, other, plot) == one
+      expect traded(new_book, new_plan, other, one) == (book, plan)
+    }
+  }
+}
