@@ -13,7 +13,7 @@ import ./story/chronicle
 import ./story/names
 import ./story/remarks
 
-live saved = storage.slot("logbook", Logbook {}, on.outside_change: finish_trip())
+live saved = storage.slot("logbook", Logbook {}, on.outside_change: hear_of_a_move())
 
 // The slot keeps the text that it couldn't read, under "logbook.unread", when it's next saved.
 task report_unreadable_save {
@@ -23,6 +23,7 @@ task report_unreadable_save {
   toasts.show(notice, kind: :warning, duration: 0s)
 }
 
+pub live book = @saved.value
 pub live course = @saved.value.course
 pub live village = @saved.value.village()
 pub live entries = chronicle.entries(@saved.value.history())
@@ -31,6 +32,9 @@ pub var picked: Piece? = none
 
 // A piece stays picked once it's staked, so that its card can show the month that it got.
 pub var is_just_staked = false
+
+// The next plot that's chosen is one to trade with. Any other move calls that off.
+pub var is_trading = false
 
 // A month is over and saved as soon as its cart is sent. This is only how far the picture has
 // caught up, from 0 to 1.
@@ -47,15 +51,23 @@ fn finish_trip() {
   @trip = 1.0
 }
 
+fn hear_of_a_move() {
+  call_off_trade()
+  finish_trip()
+}
+
 // Makes a move in the logbook that the player has `seen`. If another tab has played on since, this
 // one only catches up, and the answer is false.
 fn record(seen: Logbook, move: pure fn(edit Logbook)) -> Bool {
+  call_off_trade()
   @saved.change(newest => {
     if newest != seen { return false }
     move(edit newest)
     true
   })
 }
+
+pub fn rewrite(traded: Logbook) -> Bool { record(@saved.value, it => it = traded) }
 
 // Reads the newest game, and says whether another tab had played on unheard.
 pub fn catch_up() -> Bool {
@@ -66,12 +78,16 @@ pub fn catch_up() -> Bool {
 
 pub fn pick(piece: Piece) {
   finish_trip()
-  (@picked, @is_just_staked) = (piece, false)
+  (@picked, @is_just_staked, @is_trading) = (piece, false, false)
 }
 
 pub fn note_staked() { @is_just_staked = true }
 
-pub fn put_down() { @picked = none }
+pub fn put_down() { (@picked, @is_trading) = (none, false) }
+
+pub fn begin_trade() { (@is_just_staked, @is_trading) = (false, true) }
+
+pub fn call_off_trade() { @is_trading = false }
 
 pub fn ask_for_a_piece() {
   toasts.show("First choose a family or a thing in the old village.")
@@ -98,6 +114,7 @@ pub fn unload(piece: Piece) { _ = record(@saved.value, it => it.unload(piece)) }
 pub action send_cart() {
   skip if running
 
+  call_off_trade()
   seen = @saved.value
   if @village.cargo().is_empty() {
     detail = "The month will pass, and the lava won't wait."
@@ -113,6 +130,7 @@ pub action send_cart() {
 pub action take_back() {
   skip if running
 
+  call_off_trade()
   seen = @saved.value
   today = seen.village()
   if not today.cargo().is_empty() {

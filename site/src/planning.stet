@@ -11,7 +11,7 @@ import ./rules/plan { Month, Plan }
 import ./rules/staking
 import ./story/outlook
 
-live saved = storage.slot("plan", Plan())
+live saved = storage.slot("plan", Plan(), on.outside_change: game.call_off_trade())
 
 task report_unreadable_plan {
   run while @saved.is_unreadable
@@ -26,11 +26,22 @@ pub live foreseen = Forecast(game.village, @current)
 var is_switched_on = false
 pub live is_on = @is_switched_on and not game.village.is_over()
 
-pub fn turn(is_wanted: Bool) { @is_switched_on = is_wanted }
+pub fn turn(is_wanted: Bool) {
+  game.call_off_trade()
+  @is_switched_on = is_wanted
+}
+
+// Reads the newest plan and game, and says whether another tab had changed either unheard.
+pub fn catch_up() -> Bool {
+  seen = copy @current
+  @saved.read_again()
+  game.catch_up() or @current != seen
+}
 
 // Changes the plan that the player has `seen`. If another tab has changed it or played on since,
 // this one only catches up, and the answer is false.
 fn revise(seen: Plan, revision: pure fn(edit Plan)) -> Bool {
+  game.call_off_trade()
   was_behind = game.catch_up()
   @saved.change(newest => {
     if was_behind or newest != seen { return false }
@@ -38,6 +49,8 @@ fn revise(seen: Plan, revision: pure fn(edit Plan)) -> Bool {
     true
   })
 }
+
+pub fn rewrite(traded: Plan) -> Bool { revise(@current, it => it = traded) }
 
 pub fn choose_plot(plot: Plot) {
   if @foreseen.outcome_at(plot) is some(outcome) { return game.pick(outcome.stake.piece) }
@@ -59,6 +72,7 @@ pub live has_load = @foreseen.going().any(stake => stake.month == game.village.m
 
 // A tab that has fallen behind the plan only catches up, here too.
 pub fn follow() {
+  game.call_off_trade()
   seen = copy @current
   @saved.read_again()
   if @current == seen { game.load_as_planned(seen) } else { _ = game.catch_up() }
@@ -67,6 +81,7 @@ pub fn follow() {
 pub action clear() {
   skip if running
 
+  game.call_off_trade()
   seen = @current
   detail = "Every stake is removed, even those of pieces that are loaded or settled."
   is_sure = await dialog.confirm(

@@ -3,6 +3,7 @@ import ../rules/costs { Costs }
 import ../rules/customs
 import ../rules/land
 import ../rules/pieces { Family, Piece }
+import ../rules/trade { Obstacle }
 import ../rules/village { Refusal, Village, paces_per_example }
 import ./lore
 import ./names { month_name, name, title }
@@ -47,6 +48,18 @@ pub fn refusal(piece: Piece, reason: Refusal) -> Text {
     :unwilling(family) => "{title(family.piece)} won't part with {name(piece)} yet."
     :too_heavy => "There's no room on this cart for {name(piece)}."
     :plot_taken => "That plot is taken."
+  }
+}
+
+// Why a trade can't be made.
+pub fn obstacle(reason: Obstacle) -> Text {
+  match reason {
+    :not_bound(piece) => refusal(piece, :already_settled)
+    :planning => "Turn Plan off first. What's on the cart can't trade plots while you're planning."
+    :taken(piece, plot) =>
+      "The cart can't take anything to {land.address(plot)}, which is taken by {name(piece)}."
+    :staked(piece, plot) =>
+      "The plan already has {land.address(plot)} for {name(piece)}, so no other stake can go there."
   }
 }
 

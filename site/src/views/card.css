@@ -2,6 +2,9 @@
 header { display: flex; align-items: center; gap: 0.7rem; }
 header div { flex: 1; }
 h2, p { margin: 0; }
+.going { display: flex; align-items: start; justify-content: space-between; gap: 0.5rem; }
+.going button { flex: none; }
+.going [aria-pressed="true"] { background: var(--night); color: var(--paper); }
 .advice { font-weight: bold; }
 .refused { color: var(--lava); }
 .penciled { color: var(--pencil); }

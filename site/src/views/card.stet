@@ -6,6 +6,7 @@ import ../rules/pieces { Piece }
 import ../story/names
 import ../story/outlook
 import ../story/remarks
+import ../trading
 import ./portrait { Portrait }
 import ./stake_card { StakeCard }
 
@@ -29,9 +30,33 @@ view Details(piece: Piece) {
   if not game.village.fate(piece).is_settled() and not planning.is_on {
     <p><em>{names.about(piece)}</em></p>
   }
-  <p class="whereabouts">{remarks.whereabouts(game.village, piece)}</p>
-  if planning.is_on { <StakingAdvice piece={piece}/> } else { <LoadingAdvice piece={piece}/> }
+  <div class="going">
+    <p class="whereabouts">{remarks.whereabouts(game.village, piece)}</p>
+    if trading.is_offered(piece) {
+      <button class="small" aria-pressed={game.is_trading} on.click={trading.begin_or_call_off(piece)}>
+        <Icon name={icons.arrow_left_right}/>"Trade plots"
+      </button>
+    }
+  </div>
+  if game.is_trading {
+    <TradingAdvice/>
+  } else if planning.is_on {
+    <StakingAdvice piece={piece}/>
+  } else {
+    <LoadingAdvice piece={piece}/>
+  }
   if planning.foreseen.outcome_of(piece) is some(outcome) { <StakeCard outcome={outcome}/> }
+}
+
+view TradingAdvice() {
+  <p class="advice">
+    if trading.open_plots.is_empty() {
+      "You're trading plots, but there's none to trade with."
+    } else {
+      "You're trading plots. Choose a marked one."
+    }
+    " Press the button again to call it off."
+  </p>
 }
 
 view StakingAdvice(piece: Piece) {

@@ -9,6 +9,11 @@ pub view Masthead() {
   var is_asking = false
   live month = game.village.month
 
+  fn ask_to_begin_again() {
+    game.call_off_trade()
+    @is_asking = true
+  }
+
   <header class="dark">
     <h1>"The Hill in Our Corn"</h1>
     <div class="calendar">
@@ -37,7 +42,7 @@ pub view Masthead() {
           <Icon name={icons.undo_2}/>"Take back a month"
         </button>
       }
-      <button class="ghost small" on.click={@is_asking = true}>
+      <button class="ghost small" on.click={ask_to_begin_again()}>
         <Icon name={icons.sprout}/>"Begin again"
       </button>
     </div>

@@ -10,6 +10,7 @@ import ../rules/pieces { Piece }
 import ../rules/prospects
 import ../story/lore
 import ../story/names
+import ../trading
 import ../walk
 import ./picture { Picture }
 import ./plan_switch { PlanSwitch }
@@ -89,8 +90,18 @@ view Targets() {
       at={land.center(plot)}
       aria-label={plot_label(plot)}
       data-tip={plot_hint(plot)}
-      on.click={if planning.is_on { planning.choose_plot(plot) } else { game.choose_plot(plot) }}
+      on.click={choose_plot(plot)}
     />
+  }
+}
+
+fn choose_plot(plot: Plot) {
+  if game.is_trading {
+    trading.choose_plot(plot)
+  } else if planning.is_on {
+    planning.choose_plot(plot)
+  } else {
+    game.choose_plot(plot)
   }
 }
 

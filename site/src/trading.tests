@@ -1,0 +1,232 @@
+import json
+import test_tabs { BrowserTab, css, open_tab, role }
+import ./player { click_plot, flip_switch, load, open_game, stakes, text }
+import ./rules/games { play }
+import ./rules/logbook { Logbook }
+import ./rules/plan { seed_plan }
+import ./rules/trade { with_loads }
+
+with test_tabs
+
+const seed_stakes: List<Text> = [
+  "1 High Street, staked for the corn crib in April",
+  "2 High Street, staked for the stone cross in March",
+  "2 Pine Lane, staked for the Rangels in May",
+]
+
+fn open_seed_plan(book: Logbook = Logbook {}) -> BrowserTab {
+  tab = open_game(book: book, plan: seed_plan())
+  flip_switch(tab)
+  tab
+}
+
+fn begin(tab: BrowserTab, piece: Str) {
+  tab.click(piece)
+  tab.click("Trade plots")
+}
+
+fn trade_with(tab: BrowserTab, piece: Str, address: Str) {
+  begin(tab, piece)
+  click_plot(tab, address)
+}
+
+fn is_choosing(tab: BrowserTab) -> Bool { text(tab, ".advice").starts_with("You're trading plots") }
+
+fn saves(tab: BrowserTab) -> (Text?, Text?) {
+  (tab.stored(:local, "logbook"), tab.stored(:local, "plan"))
+}
+
+test "two stakes trade plots, the first stays picked, and a reload shows the same" {
+  tab = open_seed_plan()
+  begin(tab, "The corn crib")
+  expect is_choosing(tab) and tab.attribute("Trade plots", "aria-pressed") == "true"
+  click_plot(tab, "2 Pine Lane")
+  expect text(tab, ".staked") == "Staked at 2 Pine Lane for April." and not is_choosing(tab)
+  expect text(tab, ".plan-tally") == "By this plan: 1 kept, 0 merged, 11 lapsed."
+  tab.reload()
+  expect stakes(tab) == [
+    "1 High Street, staked for the Rangels in May",
+    seed_stakes[1],
+    "2 Pine Lane, staked for the corn crib in April",
+  ]
+  expect tab.stored(:local, "logbook") == json.encode(play([]))
+}
+
+test "the forecast follows a trade, and trading again puts everything back" {
+  set_time_limit(120s)
+  tab = open_seed_plan()
+  load(tab, "The big drum", "6 Low Street")
+  before = saves(tab)
+  tab.click("Trade plots")
+  click_plot(tab, "2 High Street")
+  expect text(tab, ".plan-tally") == "By this plan: 0 kept, 0 merged, 12 lapsed."
+  expect text(tab, ".endings li:first-child p")
+    == "The corn crib and the stone cross were set down too far apart."
+  trade_with(tab, "The stone cross", "2 High Street")
+  expect stakes(tab) == seed_stakes + ["6 Low Street, staked for the big drum in December"]
+  expect text(tab, ".plan-tally") == "By this plan: 1 kept, 0 merged, 11 lapsed."
+  expect saves(tab) == before
+}
+
+test "a stake keeps its turn through a trade, so the same one fails" {
+  tab = open_seed_plan()
+  tab.click("The stone cross")
+  tab.click("April")
+  trade_with(tab, "The corn crib", "2 High Street")
+  expect text(tab, ".stake p") == "Staked at 2 High Street for April. It would go."
+  tab.click("The stone cross")
+  expect text(tab, ".stake p") == "Staked at 1 High Street for April. The cart will be too full."
+}
+
+test "two loads trade on a full cart, the bar follows, and they arrive so" {
+  set_time_limit(120s)
+  may = play([[(:cross, 1)], [(:crib, 0)]])
+  tab = open_game(book: with_loads(may, [(:rangels, 31), (:grindstone, 6), (:drum, 26)]))
+  expect text(tab, ".weight, .cost")
+    == "The cart holds 4 of 4 | Seed Blessing and First Tortilla will lapse."
+  trade_with(tab, "The Rangels", "2 Pine Lane")
+  expect text(tab, ".whereabouts") == "On the cart, bound for 2 Pine Lane."
+  expect text(tab, ".weight, .gain, .cost")
+    == "The cart holds 4 of 4 | This will save Seed Blessing. | First Tortilla will lapse."
+  tab.reload()
+  tab.click("Send the cart")
+  for label in [
+    "2 Pine Lane: the Rangels",
+    "6 Low Street: the grindstone",
+    "1 Low Street: the big drum",
+  ] {
+    expect tab.is_visible(label)
+  }
+
+  expect text(tab, ".customs li:first-child :is(h3, .badge)") == "Seed Blessing | kept"
+  expect tab.stored(:local, "plan") is none
+}
+
+test "with Plan off, a stake trades with a load, and back" {
+  tab = open_game(book: with_loads(play([]), [(:cross, 1)]), plan: seed_plan())
+  before = saves(tab)
+  trade_with(tab, "The corn crib", "2 High Street")
+  tab.reload()
+  expect tab.is_visible("1 High Street: the stone cross")
+  expect stakes(tab) == ["2 High Street, staked for the corn crib in April", seed_stakes[2]]
+  trade_with(tab, "The stone cross", "2 High Street")
+  expect saves(tab) == before
+}
+
+test "only a piece that's bound for a plot has the button" {
+  tab = open_seed_plan(book: with_loads(play([[(:cross, 9)]]), [(:drum, 10)]))
+  for (piece, buttons) in [
+    ("The bell", 0),
+    ("The corn crib", 1),
+    ("5 Pine Lane: the stone cross", 0),
+    ("The big drum", 1),
+  ] {
+    tab.click(piece)
+    expect tab.count(role(:button, "Trade plots")) == buttons
+  }
+}
+
+test "a trade that can't be made says why, changes nothing, and can still be made elsewhere" {
+  set_time_limit(120s)
+  book = with_loads(play([[(:cross, 9)]]), [(:drum, 1), (:hives, 6), (:grindstone, 31)])
+  tab = open_game(book: book, plan: seed_plan())
+  before = saves(tab)
+  for (piece, address, message) in [
+    ("The big drum", "5 Pine Lane", "It's too late to move the stone cross."),
+    ("The Rangels", "6 Low Street", "to 2 Pine Lane, which is taken by the beehives."),
+    ("The corn crib", "2 High Street", "already has 2 High Street for the stone cross"),
+  ] {
+    trade_with(tab, piece, address)
+    expect tab.has_text(css(".toasts"), message) and is_choosing(tab) and saves(tab) == before
+  }
+
+  click_plot(tab, "2 Pine Lane")
+  expect text(tab, ".staked") == "Staked at 2 Pine Lane for April."
+}
+
+test "while planning, what's on the cart doesn't trade, from either card" {
+  tab = open_seed_plan(book: with_loads(play([]), [(:drum, 31), (:hives, 30)]))
+  before = saves(tab)
+  if each(true, false) {
+    trade_with(tab, "The corn crib", "6 Low Street")
+  } else {
+    trade_with(tab, "The big drum", "5 Low Street")
+  }
+
+  expect tab.has_text(css(".toasts"), "Turn Plan off first.") and saves(tab) == before
+}
+
+test "the button, the piece's own plot or an empty one calls a trade off, and does no more" {
+  set_time_limit(120s)
+  tab = open_game(plan: seed_plan())
+  if each(true, false) { flip_switch(tab) }
+  before = saves(tab)
+  tab.click("The corn crib")
+  for target in ["Trade plots", seed_stakes[0], "6 Low Street"] {
+    tab.click("Trade plots")
+    expect is_choosing(tab)
+    tab.click(target)
+    expect not is_choosing(tab)
+      and text(tab, ".about h2") == "The corn crib"
+      and saves(tab) == before
+  }
+}
+
+test "Escape calls a trade off and puts the piece down, and then a plot picks as before" {
+  tab = open_seed_plan()
+  begin(tab, "The corn crib")
+  tab.press("escape")
+  expect tab.count(css(".about h2")) == 0
+  click_plot(tab, "2 Pine Lane")
+  expect text(tab, ".about h2") == "The Rangels" and stakes(tab) == seed_stakes
+}
+
+test "any other move calls a trade off, and then does what it always does" {
+  set_time_limit(120s)
+  (steps, selector, shown) = each<(List<Text>, Text, Text)>(
+    (["The Rangels"], ".about h2", "The Rangels"),
+    (["The corn crib"], ".about h2", "The corn crib"),
+    (["Unload the big drum"], ".weight", "The cart holds 0 of 4"),
+    (
+      ["Unload the big drum", "Trade plots", "Send the cart", "Cancel"],
+      ".weight",
+      "The cart holds 0 of 4",
+    ),
+    (["Load as planned", "The corn crib"], ".weight", "The cart holds 4 of 4"),
+    (["May"], ".staked", "Staked at 1 High Street for May."),
+    (["Remove the stake"], ".staked", ""),
+    (["Take back a month", "No"], ".date", "April 1943 · cart 2 of 10"),
+    (["Clear the plan", "No"], ".staked", "Staked at 1 High Street for April."),
+    (["Begin again", "Cancel"], ".date", "April 1943 · cart 2 of 10"),
+    ([role(:switch, "Plan")], ".notice", ""),
+  )
+  tab = open_seed_plan(book: with_loads(play([[]]), [(:drum, 31)]))
+  begin(tab, "The corn crib")
+  expect is_choosing(tab)
+  for step in steps { tab.click(step) }
+  expect not is_choosing(tab) and text(tab, selector) == shown
+}
+
+test "another tab sees a trade, and its own is called off by it" {
+  set_time_limit(120s)
+  tab = open_game(book: with_loads(play([]), [(:drum, 31), (:hives, 30)]), plan: seed_plan())
+  other = open_tab("/")
+  begin(other, "The corn crib")
+  trade_with(tab, "The stone cross", "2 Pine Lane")
+  expect not is_choosing(other) and stakes(other) == stakes(tab) and stakes(tab) != seed_stakes
+  other.click("Trade plots")
+  trade_with(tab, "The big drum", "5 Low Street")
+  expect not is_choosing(other) and other.is_visible("5 Low Street: the big drum")
+}
+
+test "a tab that has fallen behind the game or the plan makes no part of a trade" {
+  tab = open_game(book: with_loads(play([]), [(:drum, 31)]), plan: seed_plan())
+  begin(tab, "The corn crib")
+  (key, newer) = each(("logbook", json.encode(play([[(:drum, 31)]]))), ("plan", `{"stakes":[]}`))
+  tab.store(:local, key, newer, is_heard: false)
+  before = saves(tab)
+  click_plot(tab, "6 Low Street")
+  expect saves(tab) == before and not is_choosing(tab)
+  expect stakes(tab).is_empty() == (key == "plan")
+  expect text(tab, ".date").starts_with("April") == (key == "logbook")
+}
