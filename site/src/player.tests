@@ -38,10 +38,11 @@ pub fn click_plot(tab: BrowserTab, address: Str) {
 }
 
 // What the map says of each plot that has a stake.
-pub fn stakes(tab: BrowserTab) -> List<Text> {
-  staked = ".target[aria-label*=staked]"
-  List.filled_by(tab.count(css(staked)), i => {
-    tab.attribute(css(":nth-child({i + 1} of {staked})"), "aria-label") else panic("it has a label")
+pub fn stakes(tab: BrowserTab) -> List<Text> { labels(tab, ".target[aria-label*=staked]") }
+
+pub fn labels(tab: BrowserTab, selector: Str) -> List<Text> {
+  List.filled_by(tab.count(css(selector)), i => {
+    tab.attribute(css(":nth-child({i + 1} of {selector})"), "aria-label") else panic("it has a label")
   })
 }
 

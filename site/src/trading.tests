@@ -1,6 +1,6 @@
 import json
 import test_tabs { BrowserTab, css, open_tab, role }
-import ./player { click_plot, flip_switch, load, open_game, stakes, text }
+import ./player { click_plot, color, flip_switch, labels, load, open_game, stakes, text }
 import ./rules/games { play }
 import ./rules/logbook { Logbook }
 import ./rules/plan { seed_plan }
@@ -229,4 +229,51 @@ test "a tab that has fallen behind the game or the plan makes no part of a trade
   expect saves(tab) == before and not is_choosing(tab)
   expect stakes(tab).is_empty() == (key == "plan")
   expect text(tab, ".date").starts_with("April") == (key == "logbook")
+}
+
+fn marked(tab: BrowserTab) -> List<Text> {
+  labels(tab, ".target[aria-description='Marked for a trade']")
+}
+
+// This looks at the right side of the ring round the plot at x, y.
+fn is_ringed(tab: BrowserTab, x: Int, y: Int) -> Bool {
+  found = color(tab, x + 35, y - 4)
+  (found.r, found.g, found.b) == (0xff, 0xd2, 0x3a)
+}
+
+test "while choosing, the map marks just the plots to trade with, and has no stars" {
+  set_time_limit(120s)
+  tab = open_seed_plan()
+  tab.click("The corn crib")
+  expect marked(tab).is_empty() and not is_ringed(tab, 877, 265)
+  expect tab.count(css(".target[data-tip]")) > 0
+  tab.click("Trade plots")
+  expect marked(tab) == seed_stakes[1..] and tab.count(css(".target[data-tip]")) == 0
+  expect is_ringed(tab, 877, 265) and is_ringed(tab, 838, 331)
+  expect not is_ringed(tab, 799, 265) and not is_ringed(tab, 955, 265)
+  tab.click("Trade plots")
+  expect marked(tab).is_empty() and not is_ringed(tab, 877, 265)
+}
+
+test "a load's plot is marked, a settled piece's isn't, and the card says if there's none" {
+  tab = open_game(book: with_loads(play([[(:cross, 9)]]), [(:drum, 31), (:hives, 30)]))
+  begin(tab, "The big drum")
+  expect marked(tab) == ["5 Low Street: the beehives"]
+  tab.click("Unload the beehives")
+  tab.click("Trade plots")
+  expect marked(tab).is_empty() and text(tab, ".advice").contains("there's none to trade with")
+}
+
+test "a trade is begun, called off and made by keyboard" {
+  tab = open_seed_plan()
+  tab.press_in("The corn crib", "enter")
+  tab.focus("Close")
+  tab.press("tab")
+  for expected in [true, false, true] {
+    tab.press("enter")
+    expect is_choosing(tab) == expected and tab.is_focused("Trade plots")
+  }
+
+  tab.press_in(seed_stakes[2], "enter")
+  expect tab.is_focused("2 Pine Lane, staked for the corn crib in April")
 }

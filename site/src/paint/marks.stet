@@ -1,7 +1,7 @@
 // The marks that help the carter to plan.
 import browser
 import math { tau }
-import ../rules/land { Point }
+import ../rules/land { Plot, Point }
 import ../rules/pieces { Piece }
 import ../rules/village { Village }
 import ./brush { Pen, Spot, fill, glow, ink, oval, paper, placed, spot, stroke, write }
@@ -18,6 +18,17 @@ pub fn paint_plots(pen: Pen, village: Village, is_choosing: Bool) {
 pub fn paint_halo(pen: Pen, point: Point) {
   glow(pen, "255 255 235", 1.0, spot(point), 58.0)
   ring(pen, "#b4431f", 3.0, point, 38)
+}
+
+const gold = "#ffd23a"
+
+// A plot that can be traded with has a ring under what's on it, and arrows over that.
+pub fn paint_trade_ring(pen: Pen, plot: Plot) { ring(pen, gold, 5.0, land.center(plot), 35) }
+
+pub fn paint_trade_arrows(pen: Pen, plot: Plot) {
+  at = spot(land.center(plot)).plus(-27.0, 3.0)
+  oval(pen, ink, at, 13.0, 13.0)
+  placed(pen, at, 1.0, () => stroke(pen, gold, 2.0, "M-7 -4H7l-4 -4M7 4H-7l4 4"))
 }
 
 // The family will agree once the lava crosses this ring.

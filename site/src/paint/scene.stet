@@ -1,7 +1,7 @@
 // The picture has two layers. The land is painted only when its Scene changes, and the air, which
 // has whatever never stops moving, on every frame.
 import ../rules/forecast { Outcome }
-import ../rules/land
+import ../rules/land { Plot }
 import ../rules/lava { days_in_month }
 import ../rules/pieces { Piece }
 import ../rules/plan { Stake }
@@ -22,10 +22,13 @@ pub data Scene {
   trip: F64,
   outcomes: List<Outcome>,
   is_planning: Bool,
+  is_trading: Bool,
+  open_to_trade: List<Plot>,
 }
 
 // The piece that's picked, if choosing a free plot would load or stake it.
 pub fn Scene.placing(self) -> Piece? {
+  if @is_trading { return none }
   piece = try @picked
   can_place = if @is_planning {
     @village.fate(piece) == :at_home
@@ -65,6 +68,7 @@ pub fn Scene.paint_land(self, pen: Pen) {
     marks.paint_halo(pen, land.center(stake.plot))
   }
 
+  for plot in @open_to_trade { marks.paint_trade_ring(pen, plot) }
   settlement.paint_shells(pen, @village, @trip)
   threads.paint_bunting(pen, circles)
   settlement.paint_pieces(pen, @village, @trip)
@@ -76,6 +80,7 @@ pub fn Scene.paint_land(self, pen: Pen) {
   if @trip == 1.0 { marks.paint_badges(pen, @village) }
   if @is_planning { stakes.paint_weights(pen, @village) }
   for piece in @unstaked() { stakes.paint_no_stake(pen, piece) }
+  for plot in @open_to_trade { marks.paint_trade_arrows(pen, plot) }
 }
 
 fn Scene.paint_ground(self, pen: Pen) {

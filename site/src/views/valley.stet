@@ -21,6 +21,8 @@ live scene = Scene {
   trip: game.trip,
   outcomes: planning.foreseen.outcomes,
   is_planning: planning.is_on,
+  is_trading: game.is_trading,
+  open_to_trade: trading.open_plots,
 }
 
 // A phone has room for one bank of the river at a time, so it's shown the one that's needed next.
@@ -28,7 +30,7 @@ live phone_view = if game.trip < 1.0 or game.village.is_over() {
   Zoom()
 } else if game.picked is some(piece)
     and not (planning.is_on and game.is_just_staked)
-    and (@scene.placing() == piece or game.village.site(piece) != piece.home) {
+    and (game.is_trading or @scene.placing() == piece or game.village.site(piece) != piece.home) {
   Zoom(scale: 2.1, x: 0.76, y: 0.59)
 } else {
   Zoom(scale: 2.0, x: 0.27, y: 0.59)
@@ -45,7 +47,7 @@ fn follow_focus(at: Point) {
 
 pub view Valley() {
   task follow_the_player {
-    restart on @phone_view
+    restart on @phone_view, game.is_trading
 
     if Window.matches_media("(max-width: 600px)") { @shown = @phone_view }
   }
@@ -89,6 +91,7 @@ view Targets() {
     <Target
       at={land.center(plot)}
       aria-label={plot_label(plot)}
+      aria-description={trade_note(plot)}
       data-tip={plot_hint(plot)}
       on.click={choose_plot(plot)}
     />
@@ -110,6 +113,10 @@ fn planning_note(piece: Piece) -> Text? {
   if not planning.is_on or game.village.fate(piece) != :at_home { return none }
   weight = "Weight {piece.weight}"
   if @scene.unstaked().has(piece) { "{weight}. No stake" } else { weight }
+}
+
+fn trade_note(plot: Plot) -> Text? {
+  if trading.open_plots.has(plot) { "Marked for a trade" } else { none }
 }
 
 fn plot_label(plot: Plot) -> Text {

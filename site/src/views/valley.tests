@@ -242,6 +242,22 @@ test "a phone is shown the bank that it needs next" {
   expect tab.is_visible("Unload the bell") and tab.texts(css(".about h2")) == ["The oven"]
 }
 
+test "a phone is shown the plots for a trade, even for a piece that was just staked or won't go" {
+  set_time_limit(120s)
+  tab = open_game(is_phone: true, plan: seed_plan())
+  tab.tap(role(:switch, "Plan"))
+  tab.tap("The oven")
+  tab.tap("6 Low Street")
+  if each(true, false) { tab.tap(role(:switch, "Plan")) }
+  crib = "1 High Street, staked for the corn crib in April"
+  expect not is_in_view(tab, crib)
+  tab.tap("Trade plots")
+  expect is_in_view(tab, crib) and tab.bounding_box(crib).y > 0.0
+  expect not tab.overflows_horizontally(css("html"))
+  tab.tap(crib)
+  expect stakes(tab).has("6 Low Street, staked for the corn crib in April")
+}
+
 test "a phone that's planning is shown the plots for any piece, and then the old village again" {
   tab = open_game(is_phone: true)
   tab.tap(role(:switch, "Plan"))
