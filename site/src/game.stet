@@ -24,6 +24,7 @@ task report_unreadable_save {
 }
 
 pub live book = @saved.value
+pub live is_unsaved = @saved.has_failed
 pub live course = @saved.value.course
 pub live village = @saved.value.village()
 pub live entries = chronicle.entries(@saved.value.history())

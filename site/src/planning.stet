@@ -21,6 +21,7 @@ task report_unreadable_plan {
 }
 
 pub live current = @saved.value
+pub live is_unsaved = @saved.has_failed
 pub live foreseen = Forecast(game.village, @current)
 
 var is_switched_on = false

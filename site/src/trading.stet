@@ -3,7 +3,9 @@ import widgets/toasts
 import ./game
 import ./planning
 import ./rules/land { Plot }
+import ./rules/logbook { Logbook }
 import ./rules/pieces { Piece }
+import ./rules/plan { Plan }
 import ./rules/trade
 import ./story/remarks
 
@@ -40,6 +42,23 @@ pub fn choose_plot(plot: Plot) {
   if planning.catch_up() { return }
   var book = copy game.book, plan = copy planning.current
   trade.make(edit book, edit plan, piece, other, planning.is_on)
-  if book != game.book { _ = game.rewrite(book) }
-  if plan != planning.current { _ = planning.rewrite(plan) }
+  if plan == planning.current {
+    _ = game.rewrite(book)
+  } else if book == game.book {
+    _ = planning.rewrite(plan)
+  } else {
+    save_both(book, plan)
+  }
+}
+
+// The game and the plan are saved apart, and a reload mustn't find half a trade. So if either can't
+// be saved, what was done is put back.
+fn save_both(book: Logbook, plan: Plan) {
+  (old_book, old_plan) = (copy game.book, copy planning.current)
+  if not game.rewrite(book) { return }
+  if not game.is_unsaved and planning.rewrite(plan) and not planning.is_unsaved { return }
+
+  if planning.current == plan { _ = planning.rewrite(old_plan) }
+  if game.book == book { _ = game.rewrite(old_book) }
+  toasts.show("The game and the plan couldn't both be saved, so the trade wasn't made.")
 }

@@ -3,7 +3,7 @@ import test_tabs { BrowserTab, css, open_tab, role }
 import ./player { click_plot, color, flip_switch, labels, load, open_game, stakes, text }
 import ./rules/games { play }
 import ./rules/logbook { Logbook }
-import ./rules/plan { seed_plan }
+import ./rules/plan { plan_of, seed_plan }
 import ./rules/trade { with_loads }
 
 with test_tabs
@@ -229,6 +229,49 @@ test "a tab that has fallen behind the game or the plan makes no part of a trade
   expect saves(tab) == before and not is_choosing(tab)
   expect stakes(tab).is_empty() == (key == "plan")
   expect text(tab, ".date").starts_with("April") == (key == "logbook")
+}
+
+test "with no room to save, a stake and a load don't trade until there's room again" {
+  set_time_limit(120s)
+  tab = open_game(book: with_loads(play([]), [(:drum, 31)]), plan: plan_of([(:crib, 0, 1)]))
+  (before, shown) = (saves(tab), labels(tab, ".target[aria-label*=' the ']"))
+  tab.set_storage_full(true)
+  trade_with(tab, "The corn crib", "6 Low Street")
+  expect tab.has_text(css(".toasts"), "so the trade wasn't made.")
+  expect saves(tab) == before and labels(tab, ".target[aria-label*=' the ']") == shown
+
+  tab.set_storage_full(false)
+  trade_with(tab, "The corn crib", "6 Low Street")
+  tab.reload()
+  expect stakes(tab) == ["6 Low Street, staked for the corn crib in April"]
+  expect tab.stored(:local, "logbook") == json.encode(with_loads(play([]), [(:drum, 0)]))
+}
+
+// Chromium lets a site store this many characters, and still replaces a text with one no longer.
+const quota = 5 * 1024 * 1024
+
+test "if the load's half of a trade is saved and the stake's can't be, the load is put back" {
+  set_time_limit(120s)
+  book = with_loads(play([]), [(:drum, 1)])
+  tab = open_game(book: book)
+  tab.store(:local, "filler", "x".repeat(quota - json.encode(book).size - 20))
+  flip_switch(tab)
+  load(tab, "The corn crib", "1 High Street")
+  flip_switch(tab)
+  trade_with(tab, "The big drum", "1 High Street")
+  expect tab.has_text(css(".toasts"), "so the trade wasn't made.")
+  expect stakes(tab) == seed_stakes[..1] and tab.is_visible("2 High Street: the big drum")
+  expect saves(tab) == (json.encode(book), none)
+}
+
+test "with no room to save, two stakes or two loads still trade, like any other move" {
+  tab = open_game(book: with_loads(play([]), [(:drum, 31), (:hives, 9)]), plan: seed_plan())
+  tab.set_storage_full(true)
+  trade_with(tab, "The big drum", "5 Pine Lane")
+  trade_with(tab, "The corn crib", "2 Pine Lane")
+  expect tab.is_visible("5 Pine Lane: the big drum")
+    and tab.is_visible("6 Low Street: the beehives")
+  expect text(tab, ".staked") == "Staked at 2 Pine Lane for April."
 }
 
 fn marked(tab: BrowserTab) -> List<Text> {
