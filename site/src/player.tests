@@ -42,7 +42,8 @@ pub fn stakes(tab: BrowserTab) -> List<Text> { labels(tab, ".target[aria-label*=
 
 pub fn labels(tab: BrowserTab, selector: Str) -> List<Text> {
   List.filled_by(tab.count(css(selector)), i => {
-    tab.attribute(css(":nth-child({i + 1} of {selector})"), "aria-label") else panic("it has a label")
+    tab.attribute(css(":nth-child({i + 1} of {selector})"), "aria-label")
+      else panic("it has a label")
   })
 }
 

@@ -40,8 +40,8 @@ pub fn choose_plot(plot: Plot) {
 
   game.call_off_trade()
   if planning.catch_up() { return }
-  var book = copy game.book, plan = copy planning.current
-  trade.make(edit book, edit plan, piece, other, planning.is_on)
+  (book, plan) =
+    trade.traded(game.book, planning.current, piece, other, is_planning: planning.is_on)
   if plan == planning.current {
     _ = game.rewrite(book)
   } else if book == game.book {

@@ -138,6 +138,8 @@ pub fn Logbook.unload(edit self, piece: Piece) {
 
 // Any load that's bound for either plot is sent to the other. Nothing gets on or off.
 pub fn Logbook.swap_plots(edit self, one: Plot, other: Plot) {
+  proved require @today().is_unsettled(one) and @today().is_unsettled(other)
+
   spec before = (old self).today()
   claim @course == old @course and @trips == old @trips
   claim every piece: Piece {

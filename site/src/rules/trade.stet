@@ -2,8 +2,10 @@
 import ./land { Plot }
 import ./logbook { Logbook }
 import ./pieces { Piece }
-import ./plan { Plan }
+import ./plan { Plan, Stake }
 import ./village { Village }
+
+part proofs/trade
 
 // `taken` and `staked` name a third piece, which stands in the way of a stake and a load.
 pub type Obstacle = not_bound(Piece) | planning | taken(Piece, Plot) | staked(Piece, Plot)
@@ -45,6 +47,22 @@ pub fn obstacle(
   other: Piece,
   is_planning: Bool,
 ) -> Obstacle? {
+  // Two stakes can always trade, and so can two loads with Plan off, however full the cart is. A
+  // stake and a load also need both plots to themselves.
+  claim (result is none)
+    == (destination(today, plan, one) is some(here)
+      and destination(today, plan, other) is some(there)
+      and match (today.fate(one), today.fate(other)) {
+        (:at_home, :at_home) => true
+        (:on_cart(_), :on_cart(_)) => not is_planning
+        else => not is_planning and every third: Piece {
+          third == one
+            or third == other
+            or (has_no_part_in(today, plan, third, here)
+              and has_no_part_in(today, plan, third, there))
+        }
+      })
+
   here = destination(today, plan, one) else return :not_bound(one)
   there = destination(today, plan, other) else return :not_bound(other)
   if not has_load(today, one, other) { return none }
@@ -54,6 +72,11 @@ pub fn obstacle(
   // A stake and a load change both the plan and the cart, so both plots must be theirs in each.
   if third_at(today, plan, one, other, here) is some(found) { return found }
   third_at(today, plan, one, other, there)
+}
+
+spec fn has_no_part_in(today: Village, plan: Plan, piece: Piece, plot: Plot) -> Bool {
+  today.fate(piece).plot() != plot
+    and every stake in plan.stakes { stake.piece != piece or stake.plot != plot }
 }
 
 fn third_at(today: Village, plan: Plan, one: Piece, other: Piece, plot: Plot) -> Obstacle? {
@@ -82,12 +105,96 @@ pub fn open_plots(today: Village, plan: Plan, piece: Piece, is_planning: Bool) -
   })
 }
 
-// Gives each of two pieces the other's plot. If there's an obstacle, it does nothing.
-pub fn make(edit book: Logbook, edit plan: Plan, one: Piece, other: Piece, is_planning: Bool) {
+// The game and the plan once each of two pieces has the other's plot. An obstacle leaves them be.
+pub fn traded(
+  take book: Logbook,
+  take plan: Plan,
+  one: Piece,
+  other: Piece,
+  is_planning: Bool = false,
+) -> (Logbook, Plan) {
+  spec before = (old book).village()
+  claim never panics
+  claim terminates
+
+  // It's made whole, or not at all.
+  claim if obstacle(before, old plan, one, other, is_planning) is none {
+    destination(result.0.village(), result.1, one) == destination(before, old plan, other)
+      and destination(result.0.village(), result.1, other) == destination(before, old plan, one)
+  } else {
+    result.0 == old book and result.1 == old plan
+  }
+
+  claim result.0.course == old book.course and result.0.trips == old book.trips
+  claim moves_only_their_loads(before, result.0.village(), one, other)
+  claim moves_only_their_stakes(old plan, result.1, one, other)
+
+  // Planning changes nothing real.
+  claim if is_planning { result.0 == old book }
+
+  // This is for the proof that a second trade undoes the first.
+  claim if obstacle(before, old plan, one, other, is_planning) is none
+      and destination(before, old plan, one) is some(here)
+      and destination(before, old plan, other) is some(there) {
+    is_swap(before, old plan, result.0.village(), result.1, one, other, here, there)
+  }
+
   today = book.village()
-  if obstacle(today, plan, one, other, is_planning) is not none { return }
+  if obstacle(today, plan, one, other, is_planning) is not none { return (book, plan) }
   here = destination(today, plan, one) else panic("a piece that's not bound is an obstacle")
   there = destination(today, plan, other) else panic("a piece that's not bound is an obstacle")
   if has_load(today, one, other) { book.swap_plots(here, there) }
   if has_stake(today, one, other) { plan.swap_plots(here, there) }
+  proof a_swap_is_a_trade(today, old plan, book.village(), plan, one, other, here, there)
+  (book, plan)
+}
+
+// The cart carries what it carried, and no third piece's fate changes.
+spec fn moves_only_their_loads(before: Village, after: Village, one: Piece, other: Piece) -> Bool {
+  every piece: Piece {
+    if (piece == one or piece == other) and before.fate(piece) is :on_cart(_) {
+      after.fate(piece) is :on_cart(_)
+    } else {
+      after.fate(piece) == before.fate(piece)
+    }
+  }
+}
+
+// Every stake keeps its month and its turn, and a third piece's keeps its plot, even if it sleeps.
+spec fn moves_only_their_stakes(before: Plan, after: Plan, one: Piece, other: Piece) -> Bool {
+  after.stakes.size == before.stakes.size and every turn, stake in before.stakes {
+    after.stakes[turn].piece == stake.piece
+      and after.stakes[turn].month == stake.month
+      and (after.stakes[turn].plot == stake.plot or stake.piece == one or stake.piece == other)
+  }
+}
+
+// Trading the same two again, from either's card, puts everything back as it was.
+pub proof fn trading_again_undoes_it(
+  book: Logbook,
+  plan: Plan,
+  one: Piece,
+  other: Piece,
+  is_planning: Bool,
+  first: Piece,
+  second: Piece,
+) {
+  require (first, second) == (one, other) or (first, second) == (other, one)
+
+  spec once = traded(book, plan, one, other, is_planning: is_planning)
+  spec twice = traded(once.0, once.1, first, second, is_planning: is_planning)
+  claim twice.0.village() == book.village() and twice.0.trips == book.trips and twice.1 == plan
+
+  if obstacle(book.village(), plan, one, other, is_planning) is none
+      and destination(book.village(), plan, one) is some(here)
+      and destination(book.village(), plan, other) is some(there) {
+    a_swap_is_a_trade(book.village(), plan, once.0.village(), once.1, one, other, here, there)
+    prove obstacle(once.0.village(), once.1, first, second, is_planning) is none
+    prove is_swap(once.0.village(), once.1, twice.0.village(), twice.1, one, other, here, there)
+    prove every piece: Piece { twice.0.village().fate(piece) == book.village().fate(piece) }
+    prove twice.0.village().lava == book.village().lava
+    village.same_fates(twice.0.village(), book.village())
+  } else {
+    prove obstacle(book.village(), plan, first, second, is_planning) is not none
+  }
 }

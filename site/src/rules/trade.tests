@@ -11,17 +11,6 @@ pub fn with_loads(take book: Logbook, loads: List<(Piece, Plot)>) -> Logbook {
 
 fn march(loads: List<(Piece, Plot)>) -> Logbook { with_loads(play([]), loads) }
 
-fn traded(
-  take book: Logbook,
-  take plan: Plan,
-  one: Piece,
-  other: Piece,
-  is_planning: Bool = false,
-) -> (Logbook, Plan) {
-  make(edit book, edit plan, one, other, is_planning)
-  (book, plan)
-}
-
 test "two stakes trade plots, and the one that had the later turn still fails" {
   before = plan_of([(:crib, 0, 1), (:rangels, 6, 2), (:cross, 1, 1)])
   (book, plan) = traded(play([]), before, :crib, :cross, is_planning: each(true, false))

@@ -332,14 +332,21 @@ pub fn Village.load(edit self, piece: Piece, plot: Plot) {
   )
 }
 
+// Nothing has been set down on the plot.
+pub spec fn Village.is_unsettled(self, plot: Plot) -> Bool {
+  every piece: Piece { @fate(piece) is not :moved(at, _) or at != plot }
+}
+
 // Any load that's bound for either plot is sent to the other.
 pub fn Village.swap_plots(edit self, one: Plot, other: Plot) {
-  require Piece.all.all(piece => @fate(piece) is not :moved(plot, _) or (plot != one and plot != other))
+  proved require @is_unsettled(one) and @is_unsettled(other)
 
   claim @month == old @month
   claim every piece: Piece { @fate(piece) == (old @fate(piece)).swapped(one, other) }
 
+  spec before = @fates
   @fates = @fates.map(fate => fate.swapped(one, other))
+  proof sum_same(Piece.all, it => burden(it, before[Int(it)]), it => burden(it, @fates[Int(it)]))
 }
 
 // The cart crosses first, and then the lava has its month.

@@ -33,7 +33,11 @@ view Details(piece: Piece) {
   <div class="going">
     <p class="whereabouts">{remarks.whereabouts(game.village, piece)}</p>
     if trading.is_offered(piece) {
-      <button class="small" aria-pressed={game.is_trading} on.click={trading.begin_or_call_off(piece)}>
+      <button
+        class="small"
+        aria-pressed={game.is_trading}
+        on.click={trading.begin_or_call_off(piece)}
+      >
         <Icon name={icons.arrow_left_right}/>"Trade plots"
       </button>
     }

@@ -37,3 +37,12 @@ pub proof fn refusal_lasts(partial: Village, full: Village, piece: Piece, plot: 
 
   sum_le(Piece.all, it => burden(it, partial.fates[Int(it)]), it => burden(it, full.fates[Int(it)]))
 }
+
+pub proof fn same_fates(one: Village, other: Village) {
+  require every piece: Piece { one.fate(piece) == other.fate(piece) }
+  require one.lava == other.lava and one.month == other.month
+
+  claim one == other
+
+  prove every i in 0..Piece.all.size { one.fate(Piece.all[i]) == other.fate(Piece.all[i]) }
+}
