@@ -43,6 +43,4 @@ pub proof fn same_fates(one: Village, other: Village) {
   require one.lava == other.lava and one.month == other.month
 
   claim one == other
-
-  prove every i in 0..Piece.all.size { one.fate(Piece.all[i]) == other.fate(Piece.all[i]) }
 }
