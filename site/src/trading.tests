@@ -3,6 +3,7 @@ import test_tabs { BrowserTab, css, open_tab, role }
 import ./player { click_plot, color, flip_switch, labels, load, open_game, stakes, text }
 import ./rules/games { play }
 import ./rules/logbook { Logbook }
+import ./rules/pieces { Piece }
 import ./rules/plan { plan_of, seed_plan }
 import ./rules/trade { with_loads }
 
@@ -319,4 +320,21 @@ test "a trade is begun, called off and made by keyboard" {
 
   tab.press_in(seed_stakes[2], "enter")
   expect tab.is_focused("2 Pine Lane, staked for the corn crib in April")
+}
+
+test "with all 25 pieces staked, any other's plot can be traded with" {
+  set_time_limit(120s)
+  tab = open_game(plan: plan_of(Piece.all.map(it => (it, Int(it), Int(it) % 10))))
+  flip_switch(tab)
+  begin(tab, "The Rangels")
+  expect marked(tab).size == 24
+  click_plot(tab, "4 Ox Lane")
+  expect text(tab, ".staked") == "Staked at 4 Ox Lane for March." and stakes(tab).size == 25
+}
+
+test "the page survives random clicking from the middle of a trade" {
+  set_time_limit(120s)
+  tab = open_game(book: with_loads(play([]), [(:drum, 31), (:hives, 1)]), plan: seed_plan())
+  begin(tab, "The corn crib")
+  tab.run_random_steps(40)
 }
