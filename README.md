@@ -24,7 +24,7 @@ one has only been tried in Chromium. The village is invented, after the story of
 
 To try the whole move first, turn on "Plan". Choosing a piece and a plot then sets a stake, and loads
 nothing. The Plan tab says how it would all end, and "Load as planned" follows it a month at a time.
-While you plan, the map marks each piece at home that has no stake.
+While you plan, a question mark shows each piece at home that has no stake.
 
 If two pieces are the wrong way round, press "Trade plots" on one's card, and choose the other's plot.
 
@@ -87,7 +87,8 @@ had already lapsed isn't named again when it merges. It's proved that the six li
 two villages have all that's new and nothing else, and that a newly lost custom is in just one of
 them. That the bar compares today with the month to come, and puts each list into its sentence, in
 order and with no name twice, is only tested. So is that a long warning fits on a phone's screen
-together with the button, and that at 1366 by 650 the map shrinks to keep both in view.
+together with the button, and that at 1366 by 650 the map shrinks to keep both in view, with the Plan
+switch and the zoom buttons still on it.
 
 **Taking back a month asks first if anything is on the cart,** since that load is dropped. No, or
 Escape, changes nothing. With an empty cart it doesn't ask, and there's no redo. It's proved that
@@ -134,7 +135,8 @@ chronicle, ledger and tour, though it's proved which customs are found to be new
 lapsed; playing by keyboard, or in two tabs; that the tour's picture has all that the guide points
 out; and that each course has a game in which no custom lapses. Tests read back a few pixels of the
 map, for the bell, the church, the lava and its forecast, a hut, the countdowns, a family's alarm, a
-hint, a kept custom, a stake and a weight. The rest of the drawing was checked by eye.
+hint, a kept custom, a stake, a weight, a piece with no stake and a plot to trade with. The rest of
+the drawing was checked by eye.
 
 ## The plan
 
@@ -174,7 +176,8 @@ that the map, the card and the Plan tab show what the forecast found, and when t
 stake, and a stake reserves nothing. Only while the switch is on do the map's stars and diamonds count
 stakes on free plots as placed, even those that fail. The plan is saved apart from the logbook, and
 the village is rebuilt from the logbook alone, so the claims above hold whatever is staked. That
-staking leaves the logbook alone is only tested, and so are the hints.
+staking leaves the logbook alone is only tested, and so are the hints and the question marks. Like
+"Load as planned", a trade between a stake and a load is a real move, which is described below.
 
 **The plan lasts** through taking back a month and beginning again, and is out of sight after the last
 cart. "Clear the plan" asks first, and removes sleeping stakes too. It's proved that the button's
@@ -204,6 +207,20 @@ says why, and nothing changes.
 button calls the trade off, and so does the piece's own plot, or an empty one. Escape, picking a piece
 or any other move calls it off too, and then does what it always does.
 
+It's proved, for any plan, any logbook and any two pieces, that:
+
+- Either each gets the other's plot, or neither the game nor the plan changes.
+- A trade is refused just when a piece isn't bound for a plot, or for the reasons in the first two
+  choices below, apart from saving. A full cart is never one.
+- No third piece's fate or stake changes, even a stake that sleeps. Every stake keeps its month and
+  its turn, the same pieces are on the cart, and the trips that have gone stay as they were.
+- A second trade of the same two, in either order, gives back the same village and the same plan.
+- A trade that's made while planning leaves the logbook alone.
+
+The proofs stop at the new logbook and plan. Which piece a chosen plot stands for is only tested, also
+on generated plans. So are the marks, the messages, calling off, the keyboard, a phone and two tabs,
+and that the two are saved together or not at all.
+
 The ticket left these open, and they were decided so:
 
 - Planning still changes nothing real, so a piece on the cart trades only with Plan off. Two stakes
@@ -220,8 +237,9 @@ The ticket left these open, and they were decided so:
 ## The code
 
 In `site/src`, `rules/` has the game, with no vars or views. `story/` puts it into words, `paint/`
-draws it, and `views/` is the page. `game.stet`, `planning.stet` and `walk.stet` hold the state. Only
-the player's choices and stakes are saved, and the village and the forecast are rebuilt from them.
+draws it, and `views/` is the page. `game.stet`, `planning.stet` and `walk.stet` hold the state, and
+`trading.stet` makes a trade in the first two. Only the player's choices and stakes are saved, and the
+village and the forecast are rebuilt from them.
 
 The page uses Stet's look, icons, dialog, toasts, tooltips, tabs, data table and zoomable frame. It
 leaves out extra/undo, since the saved list of trips is already a history, and lasts through a
