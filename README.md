@@ -38,22 +38,25 @@ new game, or an empty plan.
 ## The rules
 
 The claims are in `site/src/rules`, but for two in `site/src/app.stet`, and their longer lemmas are in
-`rules/proofs`. They hold for any lava that stays west of the river, and for calls that return. They
-measure distances and weigh the cart by their own arithmetic. They take the tables of pieces,
-families, customs and plots as given.
+`rules/proofs`. They hold for any lava that stays west of the river. They measure distances and weigh
+the cart by their own arithmetic, and take the tables of pieces, families, customs and plots as given.
+
+The proofs are about the answers that the rules give, and don't rule out a crash or a hang. Of the
+page itself, they cover only that taking back a month and clearing the plan wait for a yes, by Stet's
+experimental model of a page. It's only tested that each button calls the right rule, that the page
+shows the rule's answer, and that the game and the plan are saved and come back unchanged.
 
 **Everyone escapes.** A family that isn't carted walks to the river huts, when the lava reaches its
 house or the last cart has gone. It's proved that no family is ever buried or left standing, that no
 month ends with one under the lava, and that all are across the river after the last cart. It's
-proved that the lava never reaches a hut or a plot. That rests on a limit on the lava's type, which
-the compiler checks for all three courses as it lays them out. That no house is under lava before the
-first cart is only tested.
+proved that the lava never reaches a hut or a plot, and the compiler refuses a course that reaches the
+river. That no house is under lava before the first cart is only tested.
 
 **Every thing ends up moved, left standing or buried, exactly once.** It's proved that each has one
-fate, that all are settled after the last cart, and that nothing but taking back a month changes a
-settled fate. It's also proved that a load arrives at its plot, that no plot is given out twice, that
-a thing at home is buried just when the lava covers it, that nobody walks before the lava or the last
-cart makes them, and that the count of carts until the lava is right.
+fate, that all are settled after the last cart, and that a settled fate never changes, unless you take
+back its month or begin again. It's also proved that a load arrives at its plot, that no plot is given
+out twice, that a thing at home is buried just when the lava covers it, that nobody walks before the
+lava or the last cart makes them, and that the count of carts until the lava is right.
 
 **A custom survives only while its people and things are close.** A custom is *lost* once one of its
 pieces is buried, has walked or is left standing, or two are set down more than 100 paces apart. Each
@@ -83,8 +86,8 @@ tested.
 **The bar names every cost of a cart before it's sent, and no others.** After saying if it's the last
 cart, it names the burials, the walks, the things left standing, the customs that will lapse, those
 that will be lost and merge at once, and those that have room now and will have none. A custom that
-had already lapsed isn't named again when it merges. It's proved that the six lists of costs between
-two villages have all that's new and nothing else, and that a newly lost custom is in just one of
+had already lapsed isn't named again when it merges. It's proved that, from one time to another, each
+of those six lists has all that's new and nothing else, and that a newly lost custom is in just one of
 them. That the bar compares today with the month to come, and puts each list into its sentence, in
 order and with no name twice, is only tested. So is that a long warning fits on a phone's screen
 together with the button, and that at 1366 by 650 the map shrinks to keep both in view, with the Plan
@@ -92,8 +95,8 @@ switch and the zoom buttons still on it.
 
 **Taking back a month asks first if anything is on the cart,** since that load is dropped. No, or
 Escape, changes nothing. With an empty cart it doesn't ask, and there's no redo. It's proved that
-the page takes a month back only if the cart is empty or the player has just said yes, by Stet's
-experimental model of a page. The question's words, and the rest of this rule, are only tested.
+the page takes a month back only if the cart is empty or the player has just said yes. What the
+question asks, and the rest of this rule, are only tested.
 
 **A lapsed custom keeps the reason that it lapsed with,** until it merges or that month is taken
 back. If several things end it in one month, a burial is blamed first, then a walk, then two pieces
@@ -109,11 +112,12 @@ only tested.
 
 **Families agree according to the visible danger and who has gone.** Each has a distance at which
 the lava alarms it, which grows by 100 paces for each family that it heeds and that has left. It's
-proved that a family agrees exactly when lava that has already come is that near, and that time and
-further departures never change its mind. It's proved that a load is accepted exactly when the piece
-is still in the old village, its owner (if it has one) agrees, it fits on the cart and its plot is
-free, and that a reason for refusing a piece is true. It's proved that the cart never holds more than
-4, nor anything whose owner hasn't agreed. The distance that a family's card shows is only tested.
+proved that a family agrees exactly when lava that has already come is that near, and that once it
+has agreed, neither time nor further departures change its mind. It's proved that a load is accepted
+exactly when the piece is at home or on the cart, its owner (if it has one) agrees, it fits on the
+cart and its plot is free, and that a reason for refusing a piece is true. It's proved that the cart
+never holds more than 4, nor anything whose owner hasn't agreed. The distance that a family's card
+shows is only tested.
 
 **The village is the one that your choices made.** The page keeps a logbook, and replays it. These
 are proved for any logbook, even one that was edited by hand:
@@ -125,10 +129,6 @@ are proved for any logbook, even one that was edited by hand:
 - Sending the cart moves the village on by one month, and what was settled before stands.
 - Taking back a month restores the logbook as it was just before the last cart left, whatever has
   been loaded since.
-
-Apart from the yes before a load is dropped, the proofs stop at the logbook. That each button calls
-the right one of these, and that the logbook comes back from the browser's storage unchanged, are
-only tested.
 
 **Only tested:** the hints, which the tests play out by the rules; the words of the warnings,
 chronicle, ledger and tour, though it's proved which customs are found to be newly kept, merged or
@@ -144,8 +144,8 @@ the drawing was checked by eye.
 or not. A piece or a plot has one stake at most. Changing a stake's plot keeps its month and its turn.
 Its card can remove it, or give it any month from this one to December, where it takes the last turn.
 Choosing the month that it already has changes nothing. It's proved that no piece or plot has two
-stakes, and that staking one piece never removes or changes another's stake that's awake. The rest of
-this rule and the next two are only tested.
+stakes. It's also proved that when you stake a piece on a plot, any other stake that's awake keeps its
+plot and its month. That it keeps its turn is only tested, like the rest of this rule and the next two.
 
 **A month suits a stake** if it would go then, without stopping another that now goes. A new stake
 gets the latest that suits, or else the month when the lava reaches its piece, or else December.
@@ -162,8 +162,8 @@ ends as the forecast said.
 
 It's proved, for any plan and any logbook, that:
 
-- The forecast's ending is the village that the game's own loading and sending would leave. It's the
-  same after loading as planned, and after then sending the cart, and at the end it's the real one.
+- If you only load as planned and send the cart, the forecast's ending never changes, and it's the
+  village that you end with.
 - Each stake that's awake is in the forecast, and none that sleeps. One that's said to go ends on its
   plot in its month, and one that's said to fail is never carried.
 - Loading as planned gives this month's stakes their turns, unloads nothing, and changes no plot on
@@ -180,9 +180,9 @@ staking leaves the logbook alone is only tested, and so are the hints and the qu
 "Load as planned", a trade between a stake and a load is a real move, which is described below.
 
 **The plan lasts** through taking back a month and beginning again, and is out of sight after the last
-cart. "Clear the plan" asks first, and removes sleeping stakes too. It's proved that the button's
-clearing needs a yes, by Stet's experimental model of a page. The rest, and that all of the plan works
-by keyboard, on a phone and in two tabs, is only tested.
+cart. "Clear the plan" asks first, and removes sleeping stakes too. It's proved that this clearing
+comes only after a yes, but not that nothing else empties the plan. The rest, and that all of the plan
+works by keyboard, on a phone and in two tabs, is only tested.
 
 The ticket left these open, and they were decided so:
 
@@ -210,16 +210,20 @@ or any other move calls it off too, and then does what it always does.
 It's proved, for any plan, any logbook and any two pieces, that:
 
 - Either each gets the other's plot, or neither the game nor the plan changes.
-- A trade is refused just when a piece isn't bound for a plot, or for the reasons in the first two
-  choices below, apart from saving. A full cart is never one.
+- The rules refuse a trade in just three cases: a piece isn't bound for a plot; Plan is on and a piece
+  is on the cart; or it's between a stake and a load, and a third piece has taken or staked either
+  plot. A full cart is never a reason.
 - No third piece's fate or stake changes, even a stake that sleeps. Every stake keeps its month and
   its turn, the same pieces are on the cart, and the trips that have gone stay as they were.
 - A second trade of the same two, in either order, gives back the same village and the same plan.
 - A trade that's made while planning leaves the logbook alone.
 
-The proofs stop at the new logbook and plan. Which piece a chosen plot stands for is only tested, also
-on generated plans. So are the marks, the messages, calling off, the keyboard, a phone and two tabs,
-and that the two are saved together or not at all.
+Which piece a chosen plot stands for is only tested. So are the marks, the messages, calling off, the
+keyboard, a phone and two tabs.
+
+That a trade is saved whole isn't proved. One between a stake and a load saves the game and then the
+plan, and it's tested that both are put back if either can't be saved. Half of it can still be left if
+another tab moves, or the browser is killed, in the instant between the two.
 
 The ticket left these open, and they were decided so:
 
