@@ -10,7 +10,7 @@ All of this was on the built page, in Chromium.
   staked, traded and took the tour. After each move, both saves, the standings and their reasons, the
   warning, the forecast, the months that suit and the plots marked for a trade were compared with a
   model written apart. They never differed.
-- A real mouse, keys and touches, at 14 window sizes from 320 by 568 to 1920 by 950. Double clicks,
+- A real mouse, keys and touches, at 16 window sizes from 320 by 568 to 1920 by 950. Double clicks,
   Escape from most places, Tab with the map zoomed in and out, and moves while the cart is crossing.
 - Two tabs, a tab that had fallen behind, full storage, and saves that were cut short or edited.
 
