@@ -65,3 +65,62 @@ Each of these was seen, and may be what you want. All are on the plaza course.
    to meet it.
 6. **With storage full, the notice covers "Send the cart"** at 1366 by 768. Once it's dismissed,
    sending the cart isn't saved either, and no new notice says so.
+
+## 2027-01-08, a second look, at 463df46
+
+The code hasn't changed since the review above, so its findings stand, and aren't repeated here.
+
+### What was tried
+
+All of this was on the built page, in Chromium.
+
+- The words and hints, in 60 random games on all three courses. A model that shares only the game's
+  tables checked 221 ledgers, and the plots' hints and the family's distance for 6,210 picked pieces,
+  with Plan on and off. It also checked every chronicle, and each tour's stops, deliveries, neighbors
+  and tally. They never differed.
+- The tour by keyboard, by touch and at seven window sizes. Short windows, phones on their side,
+  tablets, large type, dark mode and high contrast.
+- Double taps, a drag that starts on a plot, Enter held on "Send the cart", and Escape in a question.
+- The browser's Back button after another tab had played on, storage that's forbidden, a restart of
+  the browser's graphics, and the memory used in 90 idle seconds.
+
+No rule was broken, and no saved work was lost. Both bugs are in the drawing, and both are rare.
+
+### Bugs
+
+**1. A map that opens very small is stretched and cut off, so a click chooses the wrong piece or plot.**
+
+- Input: on an ordinary screen (one device pixel to a CSS pixel), make the page 1366 by 450. On the
+  plaza course, send nine empty carts, and reload. Click the blue door where it's drawn. Then pick the
+  jacaranda, and click 1 High Street where it's drawn.
+- Right: the map is as it was before the reload. The first click picks the door, and the jacaranda is
+  loaded for 1 High Street.
+- Seen: the bottom fifth of the valley is missing, and the rest is stretched to fill the frame. The
+  huts are cut off, and so is every piece at home but the door. The click on the door picks the dye
+  vat, and the jacaranda is loaded for 2 Pine Lane.
+- It happened whenever the map opened at under 300 device pixels wide, as it also does at 960 by 450,
+  or in the tour at 320 by 568. It didn't at 960 by 480, or on a phone with a sharper screen.
+
+**2. The map goes blank when the browser restarts its graphics.**
+
+- Input: open a game in June, with the canvas drawn by the GPU process, and have that process
+  restart. This had to be forced, by the DevTools command `Browser.crashGpuProcess`. A player would
+  meet it when a graphics driver resets.
+- Right: the map comes back once the browser has restored the canvas, as the smoke does.
+- Seen: eight seconds later there was only smoke on a dark ground, with no valley, lava, pieces or
+  plots. Picking a piece brought the map back, and the game was unharmed.
+
+### For the owner to decide
+
+Each of these was seen, and may be what you want.
+
+1. **Turning a phone on its side leaves the map zoomed in, and it stops following.** Open the game at
+   390 by 664, and turn to 750 by 342. Picking the bell now shows none of the 32 plots. The map is
+   taller than the screen, and a swipe on it moves the map and not the page, so "Send the cart" is hard
+   to reach without zooming out. A game that's opened on its side scrolls well.
+2. **On a phone, the reason that a piece can't go is off the screen.** At 390 by 664, tap the oven in
+   March. The map rings it, but "The Ortegas won't part with the oven yet." is 115 pixels below the
+   screen's edge, and no message says to look there.
+3. **On a phone, choosing a stop from the tour's list doesn't show its picture.** At 390 by 664, scroll
+   down to the list and tap "Under the lava". The speech changes, and the picture stays above the
+   screen.
