@@ -37,6 +37,10 @@ fn saves(tab: BrowserTab) -> (Text?, Text?) {
   (tab.stored(:local, "logbook"), tab.stored(:local, "plan"))
 }
 
+fn messages(tab: BrowserTab) -> List<Text> {
+  tab.texts(css(".toast")).map(toast => toast.replace(" ×", ""))
+}
+
 test "two stakes trade plots, the first stays picked, and a reload shows the same" {
   tab = open_seed_plan()
   begin(tab, "The corn crib")
@@ -306,6 +310,49 @@ test "a load's plot is marked, a settled piece's isn't, and the card says if the
   tab.click("Unload the beehives")
   tab.click("Trade plots")
   expect marked(tab).is_empty() and text(tab, ".advice").contains("there's none to trade with")
+}
+
+const stake_and_load = "A stake can't trade plots with what's on the cart."
+
+test "a stake doesn't trade with a load, from either card, with Plan on or off" {
+  set_time_limit(120s)
+  (piece, address, is_planning) = each(
+    ("The big drum", "2 Pine Lane", false),
+    ("The big drum", "2 Pine Lane", true),
+    ("The Rangels", "6 Low Street", false),
+  )
+  may = play([[(:cross, 1)], [(:crib, 0)]])
+  tab = open_game(book: with_loads(may, [(:rangels, 6)]), plan: plan_of([(:drum, 31, 9)]))
+  if is_planning { flip_switch(tab) }
+  before = saves(tab)
+  begin(tab, piece)
+  offered = marked(tab)
+  click_plot(tab, address)
+  expect text(tab, ".gain") == "This will save Seed Blessing." and saves(tab) == before
+  expect offered.is_empty() and messages(tab) == [stake_and_load] and is_choosing(tab)
+  expect tab.is_visible("2 Pine Lane: the Rangels")
+  expect stakes(tab) == ["6 Low Street, staked for the big drum in December"]
+}
+
+test "a load is refused a stake's plot without a word of a sleeping stake, and trades with a load" {
+  tab = open_game(book: with_loads(play([]), [(:cross, 31), (:drum, 1)]), plan: seed_plan())
+  begin(tab, "The big drum")
+  expect marked(tab) == ["6 Low Street: the stone cross"]
+  click_plot(tab, "1 High Street")
+  expect messages(tab) == [stake_and_load]
+  click_plot(tab, "6 Low Street")
+  expect tab.is_visible("6 Low Street: the big drum")
+    and tab.is_visible("2 High Street: the stone cross")
+  expect tab.stored(:local, "plan") == json.encode(seed_plan())
+}
+
+test "a stake that a tab hasn't heard of doesn't stop a trade between two loads" {
+  tab = open_game(book: with_loads(play([]), [(:cross, 31), (:drum, 1)]))
+  begin(tab, "The big drum")
+  tab.store(:local, "plan", json.encode(seed_plan()), is_heard: false)
+  click_plot(tab, "6 Low Street")
+  expect tab.is_visible("6 Low Street: the big drum")
+  expect tab.stored(:local, "plan") == json.encode(seed_plan())
 }
 
 test "a trade is begun, called off and made by keyboard" {
