@@ -129,8 +129,12 @@ pub fn traded(
   claim moves_only_their_loads(before, result.0.village(), one, other)
   claim moves_only_their_stakes(old plan, result.1, one, other)
 
-  // Planning changes nothing real.
-  claim if is_planning { result.0 == old book }
+  // Planning changes nothing real. Only two loads can change the game, and only with Plan off.
+  claim result.0 == old book
+    or (not is_planning and before.fate(one) is :on_cart(_) and before.fate(other) is :on_cart(_))
+
+  // Only two stakes can change the plan.
+  claim result.1 == old plan or (before.fate(one) == :at_home and before.fate(other) == :at_home)
 
   // This is for the proof that a second trade undoes the first.
   claim if obstacle(before, old plan, one, other, is_planning) is none
@@ -166,6 +170,29 @@ spec fn moves_only_their_stakes(before: Plan, after: Plan, one: Piece, other: Pi
     after.stakes[turn].piece == stake.piece
       and after.stakes[turn].month == stake.month
       and (after.stakes[turn].plot == stake.plot or stake.piece == one or stake.piece == other)
+  }
+}
+
+// Whatever is staked, a load that chooses another's plot meets that load, and with Plan off they
+// trade. Whatever plot it chooses, the game comes out as it would with any other plan.
+pub proof fn no_stake_sways_a_load(
+  book: Logbook,
+  plan: Plan,
+  any_plan: Plan,
+  one: Piece,
+  plot: Plot,
+) {
+  require book.village().fate(one) is :on_cart(_)
+
+  spec today = book.village()
+  claim every other: Piece {
+    if other != one and today.fate(other) == :on_cart(plot) {
+      partner(today, plan, one, plot) == other and obstacle(today, plan, one, other, false) is none
+    }
+  }
+
+  claim every other: Piece {
+    traded(book, plan, one, other).0.village() == traded(book, any_plan, one, other).0.village()
   }
 }
 
