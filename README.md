@@ -32,8 +32,8 @@ Tab and Enter reach everything on the map, which moves to follow Tab when it's z
 a piece down. You can take back a month, or begin again with the lava on one of three courses.
 
 The game and the plan are saved in the browser, and shared by its tabs. A move in a tab that has
-fallen behind only brings that tab up to date. If a save can't be read, the page says so and starts a
-new game, or an empty plan.
+fallen behind only brings that tab up to date, but "Begin again" may replace a game that its tab
+hasn't seen. If a save can't be read, the page says so and starts a new game, or an empty plan.
 
 ## The rules
 
@@ -176,8 +176,9 @@ that the map, the card and the Plan tab show what the forecast found, and when t
 stake, and a stake reserves nothing. Only while the switch is on do the map's stars and diamonds count
 stakes on free plots as placed, even those that fail. The plan is saved apart from the logbook, and
 the village is rebuilt from the logbook alone, so the claims above hold whatever is staked. That
-staking leaves the logbook alone is only tested, and so are the hints and the question marks. Like
-"Load as planned", a trade between a stake and a load is a real move, which is described below.
+staking leaves the logbook alone is only tested, and so are the hints and the question marks. It's proved
+that no trade with a stake in it changes the game, and that the rules let no stake change or refuse a
+trade between two loads.
 
 **The plan lasts** through taking back a month and beginning again, and is out of sight after the last
 cart. "Clear the plan" asks first, and removes sleeping stakes too. It's proved that this clearing
@@ -194,9 +195,13 @@ The ticket left these open, and they were decided so:
 
 ## Trading plots
 
-**Two pieces that are bound for plots can trade them.** A piece is *bound* for a plot if it's on the
+**Two stakes can trade plots, and so can two loads.** A piece is *bound* for a plot if it's on the
 cart, or has a stake that's awake. Each gets the plot that the other had, and the first stays picked.
-A stake keeps its month and its turn, and the cart carries what it carried, even when it's full.
+A stake keeps its month and its turn, and the cart carries what it carried, even when it's full. The
+plan doesn't follow a trade between two loads, so their sleeping stakes stay where they were.
+
+**A stake never trades with a load,** from either card, with Plan on or off. That plot isn't marked,
+and choosing it says "A stake can't trade plots with what's on the cart."
 
 **A trade is made whole or not at all, and moves no third piece.** Where it can't be made, a message
 says why, and nothing changes.
@@ -210,39 +215,31 @@ or any other move calls it off too, and then does what it always does.
 It's proved, for any plan, any logbook and any two pieces, that:
 
 - Either each gets the other's plot, or neither the game nor the plan changes.
-- The rules refuse a trade in just three cases: a piece isn't bound for a plot; Plan is on and a piece
-  is on the cart; or it's between a stake and a load, and a third piece has taken or staked either
-  plot. A full cart is never a reason.
+- The rules refuse a trade in just three cases: a piece isn't bound for a plot; one is a stake and
+  the other a load; or both are loads and Plan is on. A full cart is never a reason.
 - No third piece's fate or stake changes, even a stake that sleeps. Every stake keeps its month and
   its turn, the same pieces are on the cart, and the trips that have gone stay as they were.
 - A second trade of the same two, in either order, gives back the same village and the same plan.
-- A trade that's made while planning leaves the logbook alone.
+- Only a trade between two loads changes the game, and only one between two stakes changes the plan.
+- A load that chooses another load's plot meets that load, and the village comes out the same whatever
+  is staked.
 
-Which piece a chosen plot stands for is only tested. So are the marks, the messages, calling off, the
-keyboard, a phone and two tabs.
-
-That a trade is saved whole isn't proved. One between a stake and a load saves the game and then the
-plan, and it's tested that both are put back if either can't be saved. Half of it can still be left if
-another tab moves, or the browser is killed, in the instant between the two.
+Which piece any other chosen plot stands for is only tested. So are the marks, the messages, calling
+off, saving, the keyboard, a phone and two tabs. A trade is one save, of the game or of the plan.
 
 The ticket left these open, and they were decided so:
 
 - Planning still changes nothing real, so a piece on the cart trades only with Plan off. Two stakes
   trade with it on or off, even if one's plot is taken.
-- With Plan off, a stake can trade with a load. That's refused if a third piece has taken the stake's
-  plot, or has a stake on the load's, even one that sleeps. It's also refused if the browser can't
-  save both the game and the plan.
-- A trade between two loads leaves the plan alone. In one with a stake, the load's own sleeping stake
-  goes along with it, if that was on the same plot.
 - On a plot that's both staked and taken, a stake trades with the stake, and a load with the load.
 - After a refusal you're still choosing. Flipping the Plan switch calls a trade off, and so does a
-  move in another tab.
+  move in another tab. Two loads trade even in a tab that has fallen behind the plan.
 
 ## The code
 
 In `site/src`, `rules/` has the game, with no vars or views. `story/` puts it into words, `paint/`
 draws it, and `views/` is the page. `game.stet`, `planning.stet` and `walk.stet` hold the state, and
-`trading.stet` makes a trade in the first two. Only the player's choices and stakes are saved, and the
+`trading.stet` makes a trade in one of the first two. Only the player's choices and stakes are saved, and the
 village and the forecast are rebuilt from them.
 
 The page uses Stet's look, icons, dialog, toasts, tooltips, tabs, data table and zoomable frame. It

@@ -24,7 +24,6 @@ task report_unreadable_save {
 }
 
 pub live book = @saved.value
-pub live is_unsaved = @saved.has_failed
 pub live course = @saved.value.course
 pub live village = @saved.value.village()
 pub live entries = chronicle.entries(@saved.value.history())
@@ -68,7 +67,7 @@ fn record(seen: Logbook, move: pure fn(edit Logbook)) -> Bool {
   })
 }
 
-pub fn rewrite(traded: Logbook) -> Bool { record(@saved.value, it => it = traded) }
+pub fn rewrite(traded: Logbook) { _ = record(@saved.value, it => it = traded) }
 
 // Reads the newest game, and says whether another tab had played on unheard.
 pub fn catch_up() -> Bool {

@@ -21,7 +21,6 @@ task report_unreadable_plan {
 }
 
 pub live current = @saved.value
-pub live is_unsaved = @saved.has_failed
 pub live foreseen = Forecast(game.village, @current)
 
 var is_switched_on = false
@@ -30,13 +29,6 @@ pub live is_on = @is_switched_on and not game.village.is_over()
 pub fn turn(is_wanted: Bool) {
   game.call_off_trade()
   @is_switched_on = is_wanted
-}
-
-// Reads the newest plan and game, and says whether another tab had changed either unheard.
-pub fn catch_up() -> Bool {
-  seen = copy @current
-  @saved.read_again()
-  game.catch_up() or @current != seen
 }
 
 // Changes the plan that the player has `seen`. If another tab has changed it or played on since,
@@ -51,7 +43,7 @@ fn revise(seen: Plan, revision: pure fn(edit Plan)) -> Bool {
   })
 }
 
-pub fn rewrite(traded: Plan) -> Bool { revise(@current, it => it = traded) }
+pub fn rewrite(traded: Plan) { _ = revise(@current, it => it = traded) }
 
 pub fn choose_plot(plot: Plot) {
   if @foreseen.outcome_at(plot) is some(outcome) { return game.pick(outcome.stake.piece) }

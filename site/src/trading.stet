@@ -1,11 +1,9 @@
-// A trade of plots, from the button to the save. It can change the game, the plan or both.
+// A trade of plots, from the button to the save. It changes the game or the plan, and never both.
 import widgets/toasts
 import ./game
 import ./planning
 import ./rules/land { Plot }
-import ./rules/logbook { Logbook }
 import ./rules/pieces { Piece }
-import ./rules/plan { Plan }
 import ./rules/trade
 import ./story/remarks
 
@@ -22,7 +20,7 @@ pub live open_plots: List<Plot> = if game.is_trading and game.picked is some(pie
 
 pub fn begin_or_call_off(piece: Piece) {
   if game.is_trading { return game.call_off_trade() }
-  if planning.is_on and game.village.fate(piece) is :on_cart(_) {
+  if planning.is_on and trade.is_load(game.village, piece) {
     return toasts.show(remarks.obstacle(:planning))
   }
 
@@ -38,27 +36,7 @@ pub fn choose_plot(plot: Plot) {
     return toasts.show(remarks.obstacle(obstacle))
   }
 
-  game.call_off_trade()
-  if planning.catch_up() { return }
   (book, plan) =
     trade.traded(game.book, planning.current, piece, other, is_planning: planning.is_on)
-  if plan == planning.current {
-    _ = game.rewrite(book)
-  } else if book == game.book {
-    _ = planning.rewrite(plan)
-  } else {
-    save_both(book, plan)
-  }
-}
-
-// The game and the plan are saved apart, and a reload mustn't find half a trade. So if either can't
-// be saved, what was done is put back.
-fn save_both(book: Logbook, plan: Plan) {
-  (old_book, old_plan) = (copy game.book, copy planning.current)
-  if not game.rewrite(book) { return }
-  if not game.is_unsaved and planning.rewrite(plan) and not planning.is_unsaved { return }
-
-  if planning.current == plan { _ = planning.rewrite(old_plan) }
-  if game.book == book { _ = game.rewrite(old_book) }
-  toasts.show("The game and the plan couldn't both be saved, so the trade wasn't made.")
+  if trade.is_load(game.village, piece) { game.rewrite(book) } else { planning.rewrite(plan) }
 }

@@ -15,6 +15,8 @@ const seed_stakes: List<Text> = [
   "2 Pine Lane, staked for the Rangels in May",
 ]
 
+const stake_and_load = "A stake can't trade plots with what's on the cart."
+
 fn open_seed_plan(book: Logbook = Logbook {}) -> BrowserTab {
   tab = open_game(book: book, plan: seed_plan())
   flip_switch(tab)
@@ -107,17 +109,6 @@ test "two loads trade on a full cart, the bar follows, and they arrive so" {
   expect tab.stored(:local, "plan") is none
 }
 
-test "with Plan off, a stake trades with a load, and back" {
-  tab = open_game(book: with_loads(play([]), [(:cross, 1)]), plan: seed_plan())
-  before = saves(tab)
-  trade_with(tab, "The corn crib", "2 High Street")
-  tab.reload()
-  expect tab.is_visible("1 High Street: the stone cross")
-  expect stakes(tab) == ["2 High Street, staked for the corn crib in April", seed_stakes[2]]
-  trade_with(tab, "The stone cross", "2 High Street")
-  expect saves(tab) == before
-}
-
 test "only a piece that's bound for a plot has the button" {
   tab = open_seed_plan(book: with_loads(play([[(:cross, 9)]]), [(:drum, 10)]))
   for (piece, buttons) in [
@@ -138,8 +129,8 @@ test "a trade that can't be made says why, changes nothing, and can still be mad
   before = saves(tab)
   for (piece, address, message) in [
     ("The big drum", "5 Pine Lane", "It's too late to move the stone cross."),
-    ("The Rangels", "6 Low Street", "to 2 Pine Lane, which is taken by the beehives."),
-    ("The corn crib", "2 High Street", "already has 2 High Street for the stone cross"),
+    ("The Rangels", "6 Low Street", stake_and_load),
+    ("The corn crib", "2 High Street", stake_and_load),
   ] {
     trade_with(tab, piece, address)
     expect tab.has_text(css(".toasts"), message) and is_choosing(tab) and saves(tab) == before
@@ -152,13 +143,12 @@ test "a trade that can't be made says why, changes nothing, and can still be mad
 test "while planning, what's on the cart doesn't trade, from either card" {
   tab = open_seed_plan(book: with_loads(play([]), [(:drum, 31), (:hives, 30)]))
   before = saves(tab)
-  if each(true, false) {
-    trade_with(tab, "The corn crib", "6 Low Street")
-  } else {
-    trade_with(tab, "The big drum", "5 Low Street")
-  }
-
-  expect tab.has_text(css(".toasts"), "Turn Plan off first.") and saves(tab) == before
+  (piece, address, message) = each<(Text, Text, Text)>(
+    ("The corn crib", "6 Low Street", stake_and_load),
+    ("The big drum", "5 Low Street", "Turn Plan off first."),
+  )
+  trade_with(tab, piece, address)
+  expect tab.has_text(css(".toasts"), message) and saves(tab) == before
 }
 
 test "the button, the piece's own plot or an empty one calls a trade off, and does no more" {
@@ -230,43 +220,21 @@ test "a tab that has fallen behind the game or the plan makes no part of a trade
   (key, newer) = each(("logbook", json.encode(play([[(:drum, 31)]]))), ("plan", `{"stakes":[]}`))
   tab.store(:local, key, newer, is_heard: false)
   before = saves(tab)
-  click_plot(tab, "6 Low Street")
+  click_plot(tab, "2 Pine Lane")
   expect saves(tab) == before and not is_choosing(tab)
   expect stakes(tab).is_empty() == (key == "plan")
   expect text(tab, ".date").starts_with("April") == (key == "logbook")
 }
 
-test "with no room to save, a stake and a load don't trade until there's room again" {
-  set_time_limit(120s)
-  tab = open_game(book: with_loads(play([]), [(:drum, 31)]), plan: plan_of([(:crib, 0, 1)]))
-  (before, shown) = (saves(tab), labels(tab, ".target[aria-label*=' the ']"))
-  tab.set_storage_full(true)
-  trade_with(tab, "The corn crib", "6 Low Street")
-  expect tab.has_text(css(".toasts"), "so the trade wasn't made.")
-  expect saves(tab) == before and labels(tab, ".target[aria-label*=' the ']") == shown
-
-  tab.set_storage_full(false)
-  trade_with(tab, "The corn crib", "6 Low Street")
-  tab.reload()
-  expect stakes(tab) == ["6 Low Street, staked for the corn crib in April"]
-  expect tab.stored(:local, "logbook") == json.encode(with_loads(play([]), [(:drum, 0)]))
-}
-
-// Chromium lets a site store this many characters, and still replaces a text with one no longer.
-const quota = 5 * 1024 * 1024
-
-test "if the load's half of a trade is saved and the stake's can't be, the load is put back" {
-  set_time_limit(120s)
-  book = with_loads(play([]), [(:drum, 1)])
+test "two loads don't trade in a tab that has fallen behind the game, which catches up" {
+  book = with_loads(play([]), [(:drum, 31), (:hives, 30)])
   tab = open_game(book: book)
-  tab.store(:local, "filler", "x".repeat(quota - json.encode(book).size - 20))
-  flip_switch(tab)
-  load(tab, "The corn crib", "1 High Street")
-  flip_switch(tab)
-  trade_with(tab, "The big drum", "1 High Street")
-  expect tab.has_text(css(".toasts"), "so the trade wasn't made.")
-  expect stakes(tab) == seed_stakes[..1] and tab.is_visible("2 High Street: the big drum")
-  expect saves(tab) == (json.encode(book), none)
+  begin(tab, "The big drum")
+  book_since = play([[(:drum, 31), (:hives, 30)]])
+  tab.store(:local, "logbook", json.encode(book_since), is_heard: false)
+  click_plot(tab, "5 Low Street")
+  expect saves(tab) == (json.encode(book_since), none) and not is_choosing(tab)
+  expect text(tab, ".date").starts_with("April")
 }
 
 test "with no room to save, two stakes or two loads still trade, like any other move" {
@@ -311,8 +279,6 @@ test "a load's plot is marked, a settled piece's isn't, and the card says if the
   tab.click("Trade plots")
   expect marked(tab).is_empty() and text(tab, ".advice").contains("there's none to trade with")
 }
-
-const stake_and_load = "A stake can't trade plots with what's on the cart."
 
 test "a stake doesn't trade with a load, from either card, with Plan on or off" {
   set_time_limit(120s)

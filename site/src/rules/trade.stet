@@ -1,4 +1,4 @@
-// Two pieces trade plots. Each may be a stake or a load.
+// Two stakes trade plots, or two loads do.
 import ./land { Plot }
 import ./logbook { Logbook }
 import ./pieces { Piece }
@@ -7,8 +7,7 @@ import ./village { Village }
 
 part proofs/trade
 
-// `taken` and `staked` name a third piece, which stands in the way of a stake and a load.
-pub type Obstacle = not_bound(Piece) | planning | taken(Piece, Plot) | staked(Piece, Plot)
+pub type Obstacle = not_bound(Piece) | stake_and_load | planning
 
 // The plot that a piece is bound for, on the cart or by a stake that's awake.
 pub fn destination(today: Village, plan: Plan, piece: Piece) -> Plot? {
@@ -48,54 +47,23 @@ pub fn obstacle(
   is_planning: Bool,
 ) -> Obstacle? {
   // Two stakes can always trade, and so can two loads with Plan off, however full the cart is. A
-  // stake and a load also need both plots to themselves.
+  // stake and a load never can.
   claim (result is none)
-    == (destination(today, plan, one) is some(here)
-      and destination(today, plan, other) is some(there)
+    == (destination(today, plan, one) is not none
+      and destination(today, plan, other) is not none
       and match (today.fate(one), today.fate(other)) {
         (:at_home, :at_home) => true
         (:on_cart(_), :on_cart(_)) => not is_planning
-        else => not is_planning and every third: Piece {
-          third == one
-            or third == other
-            or (has_no_part_in(today, plan, third, here)
-              and has_no_part_in(today, plan, third, there))
-        }
+        else => false
       })
 
-  here = destination(today, plan, one) else return :not_bound(one)
-  there = destination(today, plan, other) else return :not_bound(other)
-  if not has_load(today, one, other) { return none }
-  if is_planning { return :planning }
-  if not has_stake(today, one, other) { return none }
-
-  // A stake and a load change both the plan and the cart, so both plots must be theirs in each.
-  if third_at(today, plan, one, other, here) is some(found) { return found }
-  third_at(today, plan, one, other, there)
+  if destination(today, plan, one) is none { return :not_bound(one) }
+  if destination(today, plan, other) is none { return :not_bound(other) }
+  if is_load(today, one) != is_load(today, other) { return :stake_and_load }
+  if is_load(today, one) and is_planning { :planning } else { none }
 }
 
-spec fn has_no_part_in(today: Village, plan: Plan, piece: Piece, plot: Plot) -> Bool {
-  today.fate(piece).plot() != plot
-    and every stake in plan.stakes { stake.piece != piece or stake.plot != plot }
-}
-
-fn third_at(today: Village, plan: Plan, one: Piece, other: Piece, plot: Plot) -> Obstacle? {
-  if today.holder(plot) is some(third) and third != one and third != other {
-    return :taken(third, plot)
-  }
-
-  stake =
-    try plan.stakes.first_where(it => it.plot == plot and it.piece != one and it.piece != other)
-  :staked(stake.piece, plot)
-}
-
-fn has_load(today: Village, one: Piece, other: Piece) -> Bool {
-  today.fate(one) != :at_home or today.fate(other) != :at_home
-}
-
-fn has_stake(today: Village, one: Piece, other: Piece) -> Bool {
-  today.fate(one) == :at_home or today.fate(other) == :at_home
-}
+pub fn is_load(today: Village, piece: Piece) -> Bool { today.fate(piece) is :on_cart(_) }
 
 // The plots that a piece can trade with.
 pub fn open_plots(today: Village, plan: Plan, piece: Piece, is_planning: Bool) -> List<Plot> {
@@ -140,15 +108,21 @@ pub fn traded(
   claim if obstacle(before, old plan, one, other, is_planning) is none
       and destination(before, old plan, one) is some(here)
       and destination(before, old plan, other) is some(there) {
-    is_swap(before, old plan, result.0.village(), result.1, one, other, here, there)
+    is_swap(before, old plan, result.0.village(), result.1, one, here, there)
   }
 
   today = book.village()
   if obstacle(today, plan, one, other, is_planning) is not none { return (book, plan) }
   here = destination(today, plan, one) else panic("a piece that's not bound is an obstacle")
   there = destination(today, plan, other) else panic("a piece that's not bound is an obstacle")
-  if has_load(today, one, other) { book.swap_plots(here, there) }
-  if has_stake(today, one, other) { plan.swap_plots(here, there) }
+  if is_load(today, one) {
+    book.swap_plots(here, there)
+    prove is_swap(today, old plan, book.village(), plan, one, here, there)
+  } else {
+    plan.swap_plots(here, there)
+    prove is_swap(today, old plan, book.village(), plan, one, here, there)
+  }
+
   proof a_swap_is_a_trade(today, old plan, book.village(), plan, one, other, here, there)
   (book, plan)
 }
@@ -217,7 +191,7 @@ pub proof fn trading_again_undoes_it(
       and destination(book.village(), plan, other) is some(there) {
     a_swap_is_a_trade(book.village(), plan, once.0.village(), once.1, one, other, here, there)
     prove obstacle(once.0.village(), once.1, first, second, is_planning) is none
-    prove is_swap(once.0.village(), once.1, twice.0.village(), twice.1, one, other, here, there)
+    prove is_swap(once.0.village(), once.1, twice.0.village(), twice.1, one, here, there)
     prove every piece: Piece { twice.0.village().fate(piece) == book.village().fate(piece) }
     prove twice.0.village().lava == book.village().lava
     village.same_fates(twice.0.village(), book.village())

@@ -29,11 +29,10 @@ test "two loads trade on a full cart, and leave the plan alone" {
     == (march([(:cross, 0), (:rangels, 1)]), seed_plan())
 }
 
-test "a stake trades with a load, whose sleeping stake goes along only from the same plot" {
-  expect traded(march([(:cross, 1)]), seed_plan(), :crib, :cross)
-    == (march([(:cross, 0)]), plan_of([(:crib, 1, 1), (:cross, 0, 0), (:rangels, 6, 2)]))
-  expect traded(march([(:cross, 31)]), seed_plan(), :cross, :crib)
-    == (march([(:cross, 0)]), plan_of([(:crib, 31, 1), (:cross, 1, 0), (:rangels, 6, 2)]))
+test "a stake doesn't trade with a load, wherever the load's own sleeping stake is" {
+  book = march([(:cross, each(1, 31))])
+  expect traded(book, seed_plan(), :crib, :cross) == (book, seed_plan())
+  expect traded(book, seed_plan(), :cross, :crib) == (book, seed_plan())
 }
 
 test "each obstacle is named, and then nothing changes" {
@@ -42,10 +41,10 @@ test "each obstacle is named, and then nothing changes" {
     (Piece.crib, Piece.cross, false, Obstacle.not_bound(:cross)),
     (Piece.bell, Piece.crib, false, Obstacle.not_bound(:bell)),
     (Piece.drum, Piece.hives, true, Obstacle.planning),
-    (Piece.crib, Piece.grindstone, true, Obstacle.planning),
-    (Piece.rangels, Piece.grindstone, false, Obstacle.taken(:hives, 6)),
-    (Piece.crib, Piece.hives, false, Obstacle.staked(:rangels, 6)),
-    (Piece.drum, Piece.crib, false, Obstacle.staked(:cross, 1)),
+    (Piece.crib, Piece.grindstone, true, Obstacle.stake_and_load),
+    (Piece.rangels, Piece.grindstone, false, Obstacle.stake_and_load),
+    (Piece.crib, Piece.hives, false, Obstacle.stake_and_load),
+    (Piece.drum, Piece.crib, false, Obstacle.stake_and_load),
   )
   expect obstacle(book.village(), seed_plan(), one, other, is_planning) == found
   expect traded(book, seed_plan(), one, other, is_planning: is_planning) == (book, seed_plan())
@@ -55,9 +54,9 @@ test "on a plot that's staked and taken, a stake meets the stake and a load meet
   (today, plan) = (march([(:drum, 1), (:hives, 31)]).village(), seed_plan())
   expect partner(today, plan, :crib, 1) == :cross and partner(today, plan, :hives, 1) == :drum
   expect partner(today, plan, :cross, 1) is none and partner(today, plan, :drum, 1) is none
-  expect open_plots(today, plan, :crib, false) == [1, 6, 31]
+  expect open_plots(today, plan, :crib, false) == [1, 6]
   expect open_plots(today, plan, :crib, true) == [1, 6]
-  expect open_plots(today, plan, :hives, false) == [0, 1, 6]
+  expect open_plots(today, plan, :hives, false) == [1]
   expect open_plots(today, plan, :hives, true).is_empty()
 }
 

@@ -55,11 +55,8 @@ pub fn refusal(piece: Piece, reason: Refusal) -> Text {
 pub fn obstacle(reason: Obstacle) -> Text {
   match reason {
     :not_bound(piece) => refusal(piece, :already_settled)
+    :stake_and_load => "A stake can't trade plots with what's on the cart."
     :planning => "Turn Plan off first. What's on the cart can't trade plots while you're planning."
-    :taken(piece, plot) =>
-      "The cart can't take anything to {land.address(plot)}, which is taken by {name(piece)}."
-    :staked(piece, plot) =>
-      "The plan already has {land.address(plot)} for {name(piece)}, so no other stake can go there."
   }
 }
 

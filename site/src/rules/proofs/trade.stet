@@ -1,20 +1,18 @@
 part of trade
 
-// Two plots are swapped on the cart if either piece is a load, and in the plan if either is a
-// stake.
+// Two plots are swapped on the cart if `one` is a load, and otherwise in the plan.
 spec fn is_swap(
   today: Village,
   plan: Plan,
   after: Village,
   new_plan: Plan,
   one: Piece,
-  other: Piece,
   here: Plot,
   there: Plot,
 ) -> Bool {
   (every piece: Piece {
     after.fate(piece)
-      == if has_load(today, one, other) {
+      == if is_load(today, one) {
         today.fate(piece).swapped(here, there)
       } else {
         today.fate(piece)
@@ -23,10 +21,10 @@ spec fn is_swap(
     and new_plan.stakes.size == plan.stakes.size
     and every turn, stake in plan.stakes {
       new_plan.stakes[turn]
-        == if has_stake(today, one, other) {
-          Stake { ..stake, plot: land.swapped(stake.plot, here, there) }
-        } else {
+        == if is_load(today, one) {
           stake
+        } else {
+          Stake { ..stake, plot: land.swapped(stake.plot, here, there) }
         }
     }
 }
@@ -44,7 +42,7 @@ proof fn a_swap_is_a_trade(
 ) {
   require obstacle(today, plan, one, other, false) is none
   require destination(today, plan, one) == here and destination(today, plan, other) == there
-  require is_swap(today, plan, after, new_plan, one, other, here, there)
+  require is_swap(today, plan, after, new_plan, one, here, there)
 
   claim moves_only_their_loads(today, after, one, other)
   claim moves_only_their_stakes(plan, new_plan, one, other)
