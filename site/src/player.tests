@@ -10,6 +10,7 @@ pub fn open_game(
   is_still: Bool = true,
   is_phone: Bool = false,
   plan: Plan? = none,
+  size: (Int, Int)? = none,
 ) -> BrowserTab {
   tab = open_blank_tab()
   if is_phone {
@@ -17,6 +18,7 @@ pub fn open_game(
     tab.add_touch_screen()
   }
 
+  if size is some((width, height)) { tab.resize(width, height) }
   tab.set_reduced_motion(is_still)
   tab.set_frame_rate(4)
   tab.store(:local, "logbook", json.encode(book))

@@ -32,6 +32,18 @@ fn is_in_view(tab: BrowserTab, target: Str) -> Bool {
   0.0 < x < frame.width and 0.0 < y < frame.height
 }
 
+// Each way, the map covers its frame, or else is too small to and is in the middle of it.
+fn fills_frame(tab: BrowserTab) -> Bool {
+  (map, frame) = (tab.bounding_box(css("#land")), tab.bounding_box(css(".frame")))
+  fills(map.x - frame.x, map.width, frame.width)
+    and fills(map.y - frame.y, map.height, frame.height)
+}
+
+fn fills(start: F64, map: F64, frame: F64) -> Bool {
+  gap = max(0.0, frame - map) / 2.0
+  start < gap + 1.0 and start + map > frame - gap - 1.0
+}
+
 test "the bell is drawn where its fate has put it, and nowhere else" {
   tab = open_game(book: play([], months: 3))
   expect has_bell(tab, 270, 492) and not has_bell(tab, 799, 265)
@@ -216,6 +228,26 @@ test "Tab shows all 25 pieces and 32 plots, and Enter loads one, however the map
   tab.press("shift+tab")
   expect tab.is_focused("5 Low Street") and is_in_view(tab, "5 Low Street")
   expect tab.is_visible("6 Low Street: the Rangels")
+}
+
+test "a cart is loaded and sent by Tab without moving the map, which follows once it's zoomed in" {
+  set_time_limit(120s)
+  tab = open_game(size: (1366, 768))
+  before = tab.bounding_box(css("#land"))
+  tab.focus("The valley")
+  for target in ["The big drum", "6 Low Street", "Send the cart"] {
+    while not tab.is_focused(target) {
+      tab.press("tab")
+      expect tab.bounding_box(css("#land")) == before
+    }
+
+    tab.press("enter")
+  }
+
+  expect tab.is_visible("6 Low Street: the big drum") and fills_frame(tab)
+  tab.click("Zoom in")
+  while not tab.is_focused("6 Low Street: the big drum") { tab.press("shift+tab") }
+  expect is_in_view(tab, "6 Low Street: the big drum") and fills_frame(tab)
 }
 
 test "a click doesn't move the map from under the mouse" {
