@@ -250,6 +250,33 @@ test "a cart is loaded and sent by Tab without moving the map, which follows onc
   expect is_in_view(tab, "6 Low Street: the big drum") and fills_frame(tab)
 }
 
+// December's long warning leaves a gutter beside the map, and a narrow window's frame is square.
+test "wherever Tab goes, in a frame of any shape and at any zoom, the map fills its frame" {
+  set_time_limit(120s)
+  (size, months) = each(((1366, 768), 0), ((1366, 650), 9), ((580, 800), 0))
+  tab = open_game(book: play([], months: months), size: size)
+  tab.press_in("The valley", "0")
+  zooms = each(0, 1, 2)
+  for _ in 0..zooms { tab.click("Zoom in") }
+  before = tab.bounding_box(css("#land"))
+  tab.focus("The valley")
+  for _ in 0..tab.count(css(".target")) {
+    tab.press("tab")
+    expect fills_frame(tab) and is_in_view(tab, css(".target:focus"))
+    if zooms == 0 { expect tab.bounding_box(css("#land")) == before }
+  }
+}
+
+test "a map that has followed Tab to an edge still fills its frame when that changes shape" {
+  tab = open_game(book: play([], months: 9), size: (1366, 950))
+  tab.click("Zoom in")
+  tab.focus("5 Low Street")
+  tab.press("tab")
+  tab.resize(1366, 600)
+  wait(300ms)
+  expect fills_frame(tab) and is_in_view(tab, "6 Low Street")
+}
+
 test "a click doesn't move the map from under the mouse" {
   tab = open_game()
   tab.click("Zoom in")
