@@ -28,8 +28,9 @@ While you plan, a question mark shows each piece at home that has no stake.
 
 If two pieces are the wrong way round, press "Trade plots" on one's card, and choose the other's plot.
 
-Tab and Enter reach everything on the map, which moves to follow Tab when it's zoomed in. Escape puts
-a piece down. You can take back a month, or begin again with the lava on one of three courses.
+Tab and Enter reach everything on the map. Tab never moves a map that isn't zoomed in. One that is
+follows Tab, and stops at the valley's edges. Escape puts a piece down. You can take back a month, or
+begin again with the lava on one of three courses.
 
 The game and the plan are saved in the browser, and shared by its tabs. A move in a tab that has
 fallen behind only brings that tab up to date, but "Begin again" may replace a game that its tab

@@ -1,7 +1,10 @@
 // The map. The canvas does all the drawing, and unseen buttons lie over it, so that the pointer,
 // the keyboard and a screen reader can all play.
+import browser
+import page
+import extra/gestures { Motion }
 import extra/zoomable { Zoomable }
-import extra/zoomable/zoom { Zoom }
+import extra/zoomable/zoom { Extent, Zoom }
 import ../game
 import ../paint/scene { Scene }
 import ../planning
@@ -36,13 +39,26 @@ live phone_view = if game.trip < 1.0 or game.village.is_over() {
   Zoom(scale: 2.0, x: 0.27, y: 0.59)
 }
 
+const most_zoom = 4.0
+
 var shown = Zoom()
+
+// The frame stops a gesture at the valley's edges, but shows a zoom that it's given just as it is.
+// So this makes a gesture that goes nowhere.
+fn stop_at_the_edges() {
+  frame = page.rect(".frame") else return
+  shape = F64(land.width) / F64(land.height)
+  width = min(frame.width, frame.height * shape)
+  (across, down) = (Extent(frame.width, width), Extent(frame.height, width / shape))
+  @shown.follow(Motion { x: frame.width / 2.0, y: frame.height / 2.0 }, across, down, most_zoom)
+}
 
 // The map follows the keyboard. A click gives the focus too, but mustn't move the map.
 fn follow_focus(at: Point) {
   if Window.find(".target:focus-visible", "class").is_empty() { return }
   (x, y) = (F64(at.x) / F64(land.width), F64(at.y) / F64(land.height))
   @shown = Zoom(scale: @shown.scale, x: x, y: y)
+  stop_at_the_edges()
 }
 
 pub view Valley() {
@@ -58,9 +74,14 @@ pub view Valley() {
     @shown = Zoom()
   }
 
-  <div class="frame" class.moving={not game.village.is_over()} class.planning={planning.is_on}>
+  <div
+    class="frame"
+    class.moving={not game.village.is_over()}
+    class.planning={planning.is_on}
+    on.mount={ResizeObserver(_ => stop_at_the_edges()).observe(element)}
+  >
     if not game.village.is_over() { <PlanSwitch/> }
-    <Zoomable label="The valley" most={4.0} fills={true} zoom={edit @shown}>
+    <Zoomable label="The valley" most={most_zoom} fills={true} zoom={edit @shown}>
       <div class="valley">
         if walk.postcard is some(postcard) {
           <Picture subject={:the_tour(postcard)} label="The valley, fifty years later"/>
