@@ -1,3 +1,4 @@
+import json
 import test_tabs { BrowserTab, css, wait }
 import ../player { color, open_game, text }
 import ../rules/games { play }
@@ -31,4 +32,40 @@ test "a very small map looks the same after a reload, and a click chooses what's
   click_at(tab, "The jacaranda", 180.0, 628.0)
   click_at(tab, "1 High Street", 799.0, 273.0)
   expect tab.is_visible("1 High Street: the jacaranda")
+}
+
+// A canvas is stretched to its box, and the unseen buttons are placed by that box.
+fn expect_valley_shape(tab: BrowserTab) {
+  wait(300ms)
+  for canvas in [css("#land"), css("#air")] {
+    box = tab.bounding_box(canvas)
+    expect (box.height - box.width * 760.0 / 1200.0).abs() < 1.0
+    width = tab.attribute(canvas, "width")?.to_int() else 300
+    height = tab.attribute(canvas, "height")?.to_int() else 150
+    expect (height * 1200 - width * 760).abs() < 1200
+  }
+}
+
+// The sizes give canvases from the smallest to the largest, and one of just 300 pixels.
+test "the map and the tour's picture have the valley's shape, whatever size they open at" {
+  set_time_limit(120s)
+  (width, height, pixel_ratio) = each(
+    (1366, 450, 1.0),
+    (960, 300, 1.0),
+    (319, 568, 1.0),
+    (320, 568, 1.0),
+    (390, 664, 3.0),
+    (750, 342, 0.25),
+    (1920, 1100, 2.0),
+  )
+  tab = open_game(book: play([], months: 9))
+  tab.resize(width, height, pixel_ratio: pixel_ratio)
+  tab.reload()
+  expect_valley_shape(tab)
+  tab.store(:local, "logbook", json.encode(play([], months: 10)))
+  expect_valley_shape(tab)
+  tab.click("Fifty years later")
+  expect_valley_shape(tab)
+  tab.click("Zoom in")
+  expect_valley_shape(tab)
 }
