@@ -134,9 +134,10 @@ are proved for any logbook, even one that was edited by hand:
 **Only tested:** the hints, which the tests play out by the rules; the words of the warnings,
 chronicle, ledger and tour, though it's proved which customs are found to be newly kept, merged or
 lapsed; playing by keyboard, or in two tabs; that the tour's picture has all that the guide points
-out; and that each course has a game in which no custom lapses. Tests read back a few pixels of the
-map, for the bell, the church, the lava and its forecast, a hut, the countdowns, a family's alarm, a
-hint, a kept custom, a stake, a weight, a piece with no stake and a plot to trade with. The rest of
+out; that the map and that picture keep their shape at any size, so that a click chooses what's drawn
+under it; and that each course has a game in which no custom lapses. Tests read back a few pixels of
+the map, for the bell, the church, the lava and its forecast, a hut, the countdowns, a family's alarm,
+a hint, a kept custom, a stake, a weight, a piece with no stake and a plot to trade with. The rest of
 the drawing was checked by eye.
 
 ## The plan

@@ -57,9 +57,10 @@ fn pixels_across(canvas: HTMLCanvasElement) -> Int {
 // Clears a canvas, and sets its pen to measure in paces.
 fn wipe(canvas: HTMLCanvasElement, pen: Pen) {
   pixels = pixels_across(canvas)
-  if canvas.width != pixels {
+  pixels_down = pixels * land.height / land.width
+  if (canvas.width, canvas.height) != (pixels, pixels_down) {
     canvas.width = pixels
-    canvas.height = pixels * land.height / land.width
+    canvas.height = pixels_down
   }
 
   scale = F64(pixels) / F64(land.width)
