@@ -333,3 +333,32 @@ test "a phone that's planning is shown the plots for any piece, and then the old
   expect not tab.overflows_horizontally(css("html"))
   expect not tab.bounding_box(css(".mode")).overlaps(tab.bounding_box("Zoom in"))
 }
+
+fn turn(tab: BrowserTab, size: (Int, Int)) {
+  tab.resize(size.0, size.1)
+  wait(300ms)
+}
+
+// Where the map is in its frame, and how wide, to the pixel.
+fn framing(tab: BrowserTab) -> List<F64> {
+  (map, frame) = (tab.bounding_box(css("#land")), tab.bounding_box(css(".frame")))
+  [map.x - frame.x, map.y - frame.y, map.width].map(it => it.round())
+}
+
+test "a phone that's turned on its side shows the whole valley, and then the plots again" {
+  tab = open_game(is_phone: true, size: (390, 664))
+  tab.tap("The bell")
+  upright = framing(tab)
+  turn(tab, (750, 342))
+  expect tab.texts(css(".about h2")) == ["The bell"]
+  expect framing(tab) == [0.0, 0.0, tab.bounding_box(css(".frame")).width.round()]
+
+  top = tab.bounding_box(css(".frame")).y
+  tab.finger_down(css(".frame"), 400.0, 200.0)
+  tab.finger_move(css(".frame"), 400.0, 50.0)
+  tab.finger_up()
+  expect tab.bounding_box(css(".frame")).y < top - 50.0
+
+  turn(tab, (390, 664))
+  expect framing(tab) == upright and is_in_view(tab, "1 High Street")
+}
