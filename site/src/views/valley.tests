@@ -362,3 +362,32 @@ test "a phone that's turned on its side shows the whole valley, and then the plo
   turn(tab, (390, 664))
   expect framing(tab) == upright and is_in_view(tab, "1 High Street")
 }
+
+test "a phone or a tablet that's turned either way has the view of one that was opened so" {
+  set_time_limit(120s)
+  (width, height) = each((390, 664), (750, 342), (320, 568), (568, 320), (1024, 768))
+  (months, piece) = each<(Int, Text)>((0, "The bell"), (0, "The oven"), (10, "The big drum"))
+  tab = open_game(book: play([], months: months), is_phone: true, size: (width, height))
+  tab.tap(piece)
+  tab.tap("Zoom in")
+  turn(tab, (height, width))
+  turned = framing(tab)
+  expect tab.texts(css(".about h2")) == [piece]
+  tab.reload()
+  tab.tap(piece)
+  expect framing(tab) == turned
+}
+
+test "the player's zoom lasts when a desktop window is resized, or a phone hides its address bar" {
+  set_time_limit(120s)
+  (is_phone, sizes) = each<(Bool, List<(Int, Int)>)>(
+    (false, [(1280, 800), (700, 900), (390, 664), (750, 342)]),
+    (true, [(390, 664), (390, 750)]),
+  )
+  tab = open_game(is_phone: is_phone, size: sizes[0])
+  for _ in 0..2 { tab.click("Zoom in") }
+  for size in sizes {
+    turn(tab, size)
+    expect tab.is_disabled("Zoom in") and fills_frame(tab)
+  }
+}
