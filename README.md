@@ -32,6 +32,10 @@ Tab and Enter reach everything on the map. Tab never moves a map that isn't zoom
 follows Tab, and stops at the valley's edges. Escape puts a piece down. You can take back a month, or
 begin again with the lava on one of three courses.
 
+Turning a phone or a tablet gives the view that a game opened that way would have, with the same piece
+picked. Resizing a desktop window keeps your own zoom. The two are told apart by whether the main
+pointer is a finger.
+
 The game and the plan are saved in the browser, and shared by its tabs. A move in a tab that has
 fallen behind only brings that tab up to date, but "Begin again" may replace a game that its tab
 hasn't seen. If a save can't be read, the page says so and starts a new game, or an empty plan.
@@ -133,8 +137,8 @@ are proved for any logbook, even one that was edited by hand:
 
 **Only tested:** the hints, which the tests play out by the rules; the words of the warnings,
 chronicle, ledger and tour, though it's proved which customs are found to be newly kept, merged or
-lapsed; playing by keyboard, or in two tabs; that the tour's picture has all that the guide points
-out; that the map and that picture keep their shape at any size, so that a click chooses what's drawn
+lapsed; playing by keyboard, or in two tabs; where the map goes after Tab or a turn of the phone; that
+the tour's picture has all that the guide points out; that the map and that picture keep their shape at any size, so that a click chooses what's drawn
 under it; and that each course has a game in which no custom lapses. Tests read back a few pixels of
 the map, for the bell, the church, the lava and its forecast, a hut, the countdowns, a family's alarm,
 a hint, a kept custom, a stake, a weight, a piece with no stake and a plot to trade with. The rest of

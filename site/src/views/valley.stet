@@ -28,6 +28,8 @@ live scene = Scene {
   open_to_trade: trading.open_plots,
 }
 
+fn is_narrow() -> Bool { Window.matches_media("(max-width: 600px)") }
+
 // A phone has room for one bank of the river at a time, so it's shown the one that's needed next.
 live phone_view = if game.trip < 1.0 or game.village.is_over() {
   Zoom()
@@ -65,7 +67,17 @@ pub view Valley() {
   task follow_the_player {
     restart on @phone_view, game.is_trading
 
-    if Window.matches_media("(max-width: 600px)") { @shown = @phone_view }
+    if is_narrow() { @shown = @phone_view }
+  }
+
+  // A desktop window can go from wide to tall too, but it keeps the player's zoom.
+  task start_over_when_turned {
+    upright = window.match_media("(orientation: portrait)")
+    loop {
+      _ = await upright.next_change()
+      if not Window.matches_media("(pointer: coarse)") { continue }
+      @shown = if is_narrow() { @phone_view } else { Zoom() }
+    }
   }
 
   task zoom_out_for_the_tour {
