@@ -1,5 +1,5 @@
 import json
-import test_tabs { BrowserTab, css, open_tab, role }
+import test_tabs { BrowserTab, css, open_tab, role, wait }
 import ./player { click_plot, color, flip_switch, labels, load, open_game, stakes, text }
 import ./rules/games { play }
 import ./rules/logbook { Logbook }
@@ -319,6 +319,26 @@ test "a stake that a tab hasn't heard of doesn't stop a trade between two loads"
   click_plot(tab, "6 Low Street")
   expect tab.is_visible("6 Low Street: the big drum")
   expect tab.stored(:local, "plan") == json.encode(seed_plan())
+}
+
+test "a double click trades, or calls a trade off, and only a separate click then loads" {
+  set_time_limit(120s)
+  tab = open_game(plan: seed_plan())
+  begin(tab, "The corn crib")
+  tab.double_click(seed_stakes[2])
+  traded: List<Text> = [
+    "1 High Street, staked for the Rangels in May",
+    seed_stakes[1],
+    "2 Pine Lane, staked for the corn crib in April",
+  ]
+  expect text(tab, ".weight") == "The cart holds 0 of 4" and stakes(tab) == traded
+  tab.click("Trade plots")
+  tab.double_click("6 Low Street")
+  expect text(tab, ".weight") == "The cart holds 0 of 4" and stakes(tab) == traded
+  expect not is_choosing(tab)
+  wait(2s)
+  tab.click("6 Low Street")
+  expect tab.is_visible("6 Low Street: the corn crib")
 }
 
 test "a trade is begun, called off and made by keyboard" {
