@@ -341,6 +341,78 @@ test "a double click trades, or calls a trade off, and only a separate click the
   expect tab.is_visible("6 Low Street: the corn crib")
 }
 
+// Presses where a plot is now, once or twice, whatever the first press brings under the pointer.
+fn press_plot(tab: BrowserTab, address: Str, times: Int, is_touch: Bool) {
+  frame = css(".frame")
+  (box, origin) =
+    (tab.bounding_box(css(".target[aria-label^='{address}']")), tab.bounding_box(frame))
+  (x, y) = (box.x + box.width / 2.0 - origin.x, box.y + box.height / 2.0 - origin.y)
+  if is_touch {
+    for i in 0..times {
+      tab.finger_down(frame, x + 5.0 * F64(i), y)
+      tab.finger_up()
+      wait(150ms)
+    }
+  } else if times == 2 {
+    tab.point_at(frame, x, y)
+    tab.double_click(frame)
+  } else {
+    click_plot(tab, address)
+  }
+
+  wait(1s)
+}
+
+// The oven won't go yet, so a phone's map leaves the plots as soon as its trade is over.
+test "while choosing, a double click or tap on any kind of plot does just what a single one does" {
+  set_time_limit(120s)
+  is_touch = each(false, true)
+  (piece, address, is_planning) = each<(Text, Text, Bool)>(
+    ("The corn crib", "2 Pine Lane", false),
+    ("The corn crib", "2 Pine Lane", true),
+    ("The corn crib", "1 High Street", false),
+    ("The corn crib", "3 Ox Lane", true),
+    ("The corn crib", "6 Low Street", false),
+    ("The oven", "2 Pine Lane", false),
+    ("The oven", "3 Ox Lane", false),
+    ("The big drum", "5 Low Street", false),
+    ("The big drum", "3 Ox Lane", false),
+    ("The big drum", "5 Pine Lane", false),
+  )
+  book = with_loads(play([[(:cross, 9)]]), [(:drum, 31), (:hives, 30)])
+  plan = plan_of([(:crib, 0, 1), (:rangels, 6, 2), (:oven, 2, 3)])
+  tab = open_game(book: book, is_phone: is_touch, plan: plan)
+  outcomes = [1, 2].map(times => {
+    tab.store(:local, "logbook", json.encode(book))
+    tab.store(:local, "plan", json.encode(plan))
+    tab.reload()
+    if is_planning { flip_switch(tab) }
+    tab.press_in(piece, "enter")
+    tab.click("Trade plots")
+    tab.scroll_by(css(".about"), 0.0, -2000.0)
+    press_plot(tab, address, times, is_touch)
+    (saves(tab), text(tab, ".about"), messages(tab), tab.bounding_box(css("#land")))
+  })
+
+  expect outcomes[1] == outcomes[0]
+}
+
+test "after a double tap, a separate tap loads, and a double tap zooms as before" {
+  set_time_limit(120s)
+  tab = open_game(is_phone: true, plan: seed_plan())
+  tab.tap("The corn crib")
+  tab.tap("Trade plots")
+  press_plot(tab, "6 Low Street", 2, true)
+  expect not is_choosing(tab) and text(tab, ".weight") == "The cart holds 0 of 4"
+  tab.tap("6 Low Street")
+  expect tab.is_visible("6 Low Street: the corn crib")
+
+  wait(1s)
+  before = tab.bounding_box(css("#land"))
+  for _ in 0..2 { tab.tap("The oven") }
+  expect tab.bounding_box(css("#land")).width != before.width
+}
+
 test "a trade is begun, called off and made by keyboard" {
   tab = open_seed_plan()
   tab.press_in("The corn crib", "enter")
