@@ -216,7 +216,9 @@ says why, and nothing changes.
 
 **While you choose,** the card says so, and the map marks the plots that you can trade with. The
 button calls the trade off, and so does the piece's own plot, or an empty one. Escape, picking a piece
-or any other move calls it off too, and then does what it always does.
+or any other move calls it off too, and then does what it always does. A double click or a double tap
+on any plot does just what a single one does. A second tap counts as part of the first if it comes
+within half a second and 30 pixels of it.
 
 It's proved, for any plan, any logbook and any two pieces, that:
 
@@ -231,7 +233,8 @@ It's proved, for any plan, any logbook and any two pieces, that:
   is staked.
 
 Which piece any other chosen plot stands for is only tested. So are the marks, the messages, calling
-off, saving, the keyboard, a phone and two tabs. A trade is one save, of the game or of the plan.
+off, double clicks, saving, the keyboard, a phone and two tabs. A trade is one save, of the game or of
+the plan.
 
 The ticket left these open, and they were decided so:
 

@@ -1,6 +1,8 @@
+import browser
 import widgets/dialog
 import widgets/toasts
 import widgets/tooltips
+import ./double_click
 import ./game
 import ./rules/logbook { Logbook }
 import ./rules/plan { Plan }
@@ -21,7 +23,7 @@ claim before Logbook.take_back(book) {
 claim before Plan.clear(_) { dialog.confirm returned true }
 
 view Page() {
-  <main class="page light" on.keydown.escape={game.put_down()}>
+  <main class="page light" on.keydown.escape={game.put_down()} on.mount={double_click.listen(element)}>
     <Masthead/>
     <div class="stage">
       <Valley/>

@@ -5,6 +5,7 @@ import page
 import extra/gestures { Motion }
 import extra/zoomable { Zoomable }
 import extra/zoomable/zoom { Extent, Zoom }
+import ../double_click
 import ../game
 import ../paint/scene { Scene }
 import ../planning
@@ -126,7 +127,10 @@ view Targets() {
       aria-label={plot_label(plot)}
       aria-description={trade_note(plot)}
       data-tip={plot_hint(plot)}
-      on.click={choose_plot(plot)}
+      on.click={
+        if game.is_trading { double_click.ignore_the_rest(event.client_x, event.client_y) }
+        choose_plot(plot)
+      }
     />
   }
 }
