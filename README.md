@@ -15,7 +15,8 @@ one has only been tried in Chromium. The village is invented, after the story of
 ## How to play
 
 1. Choose a family or a thing on the map. Its card says when the lava will reach it, and if it can't
-   go yet, what would change its family's mind.
+   go yet, what would change its family's mind. If the reason that it can't be loaded is below the
+   screen's edge, as on a phone, a note repeats it, clear of the piece and of "Send the cart".
 2. Choose a plot across the river. A star marks a plot that's beside whatever has been placed of one
    of its customs, and leaves room for the rest. A diamond marks one where two customs would merge
    once both were lost. Neither says that there are enough carts left.
@@ -137,11 +138,12 @@ are proved for any logbook, even one that was edited by hand:
 
 **Only tested:** the hints, which the tests play out by the rules; the words of the warnings,
 chronicle, ledger and tour, though it's proved which customs are found to be newly kept, merged or
-lapsed; playing by keyboard, or in two tabs; where the map goes after Tab or a turn of the phone; that
-the tour's picture has all that the guide points out; that the map and that picture keep their shape at any size, so that a click chooses what's drawn
-under it; and that each course has a game in which no custom lapses. Tests read back a few pixels of
-the map, for the bell, the church, the lava and its forecast, a hut, the countdowns, a family's alarm,
-a hint, a kept custom, a stake, a weight, a piece with no stake and a plot to trade with. The rest of
+lapsed; playing by keyboard, or in two tabs; where the map goes after Tab or a turn of the phone; the
+note that repeats why a piece can't go; that the tour's picture has all that the guide points out;
+that the map and that picture keep their shape at any size, so that a click chooses what's drawn under
+it; and that each course has a game in which no custom lapses. Tests read back a few pixels of the
+map, for the bell, the church, the lava and its forecast, a hut, the countdowns, a family's alarm, a
+hint, a kept custom, a stake, a weight, a piece with no stake and a plot to trade with. The rest of
 the drawing was checked by eye.
 
 ## The plan
@@ -254,4 +256,7 @@ village and the forecast are rebuilt from them.
 The page uses Stet's look, icons, dialog, toasts, tooltips, tabs, data table and zoomable frame. It
 leaves out extra/undo, since the saved list of trips is already a history, and lasts through a
 reload. It leaves out widgets/shortcuts, since Escape is its only shortcut. The Plan tab
-isn't a data table, since it's a list of months with sentences between, and has nothing to sort.
+isn't a data table, since it's a list of months with sentences between, and has nothing to sort. The
+note about a piece that can't go isn't a toast or a widgets/floating panel, since neither can be kept
+clear of two things at once. `double_click.stet` leaves out extra/gestures' `Taps`, which takes a
+handler's event, since it has to stop a press before any handler hears it.

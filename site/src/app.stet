@@ -11,6 +11,7 @@ import ./views/cart { Cart }
 import ./views/guided_tour { Ending, Speech, Steps }
 import ./views/masthead { Masthead }
 import ./views/notebook { Notebook }
+import ./views/reason { Reason }
 import ./views/valley { Valley }
 import ./walk
 
@@ -32,6 +33,7 @@ view Page() {
     <aside class="margin">
       if walk.stop is some(stop) { <Speech stop={stop}/> } else { <Card/><Notebook/> }
     </aside>
+    <Reason/>
     <dialog.ConfirmDialog/>
     <toasts.ToastList/>
     <tooltips.Tooltips popup_class="tip"/>

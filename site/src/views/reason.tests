@@ -1,5 +1,5 @@
 import test_tabs { BrowserTab, css, wait }
-import ../player { open_game, text }
+import ../player { flip_switch, open_game, text }
 import ../rules/games { play }
 import ../rules/trade { with_loads }
 
@@ -19,6 +19,15 @@ fn is_told(tab: BrowserTab, height: Int, piece: Str, reason: Str) -> Bool {
   })
 }
 
+// Scrolls the page to put a piece at `top`, or as near as it goes. On the map, the wheel would pan.
+fn scroll_to(tab: BrowserTab, height: Int, piece: Str, top: F64) {
+  tab.hover(css(".weight"))
+  tab.scroll_by(css(".weight"), 0.0, tab.bounding_box(piece).y - top)
+  whole = tab.bounding_box(css(".page"))
+  is_at_an_end = whole.y == 0.0 or whole.y + whole.height < F64(height) + 1.0
+  expect is_at_an_end or (tab.bounding_box(piece).y - top).abs() < 2.0
+}
+
 test "a phone is told why a piece can't go, without scrolling" {
   tab = open_game(is_phone: true, size: (390, 664))
   tab.tap("The oven")
@@ -29,8 +38,7 @@ test "a phone is told why a piece can't go, without scrolling" {
   expect is_told(tab, 664, "The big drum", "There's no room on this cart for the big drum.")
 }
 
-// The cart is full, so no piece can go. These are at the village's corners, and the dye vat has the
-// longest reason.
+// The cart is full, so no piece can go. These are at the village's corners.
 test "on any phone, however far it's scrolled, a tapped piece's reason is in sight" {
   set_time_limit(120s)
   (width, height) = each((390, 664), (320, 568), (750, 342), (568, 320))
@@ -43,8 +51,37 @@ test "on any phone, however far it's scrolled, a tapped piece's reason is in sig
 
     // The page is scrolled to put the piece at the screen's top, and then lower down.
     for top in [0.0, 60.0, F64(height) - 60.0] {
-      tab.scroll_by(piece, 0.0, tab.bounding_box(piece).y - top)
+      scroll_to(tab, height, piece, top)
       expect is_told(tab, height, piece, reason)
     }
   }
+}
+
+test "the reason is repeated only while it's true, Plan is off and the card's is out of sight" {
+  set_time_limit(120s)
+  tab = open_game(book: with_loads(play([]), [(:bell, 0)]), is_phone: true, size: (390, 664))
+  tab.tap("The big drum")
+  expect text(tab, ".note") == "There's no room on this cart for the big drum."
+  match each("unload", "plan", "escape", "scroll", "widen") {
+    "unload" => tab.tap("Unload the bell")
+    "plan" => flip_switch(tab)
+    "escape" => tab.press("escape")
+    "scroll" => scroll_to(tab, 664, "The big drum", 100.0)
+    else => tab.resize(1280, 800)
+  }
+
+  wait(300ms)
+  expect text(tab, ".note") == ""
+}
+
+test "a piece that's under the reason can still be tapped" {
+  tab = open_game(is_phone: true, size: (750, 342))
+  tab.tap("The oven")
+  scroll_to(tab, 342, "The bench", 0.0)
+  wait(300ms)
+  bench = tab.bounding_box("The bench")
+  expect tab.bounding_box(css(".note")).overlaps(bench)
+  tab.finger_down("The bench", bench.width / 2.0, bench.height / 2.0)
+  tab.finger_up()
+  expect text(tab, ".about h2") == "The bench"
 }
