@@ -184,9 +184,9 @@ that the map, the card and the Plan tab show what the forecast found, and when t
 stake, and a stake reserves nothing. Only while the switch is on do the map's stars and diamonds count
 stakes on free plots as placed, even those that fail. The plan is saved apart from the logbook, and
 the village is rebuilt from the logbook alone, so the claims above hold whatever is staked. That
-staking leaves the logbook alone is only tested, and so are the hints and the question marks. It's proved
-that no trade with a stake in it changes the game, and that the rules let no stake change or refuse a
-trade between two loads.
+staking leaves the logbook alone is only tested, and so are the hints and the question marks. It's
+proved that no trade with a stake in it changes the game, and that the rules let no stake change or
+refuse a trade between two loads.
 
 **The plan lasts** through taking back a month and beginning again, and is out of sight after the last
 cart. "Clear the plan" asks first, and removes sleeping stakes too. It's proved that this clearing
@@ -250,8 +250,8 @@ The ticket left these open, and they were decided so:
 
 In `site/src`, `rules/` has the game, with no vars or views. `story/` puts it into words, `paint/`
 draws it, and `views/` is the page. `game.stet`, `planning.stet` and `walk.stet` hold the state, and
-`trading.stet` makes a trade in one of the first two. Only the player's choices and stakes are saved, and the
-village and the forecast are rebuilt from them.
+`trading.stet` makes a trade in one of the first two. Only the player's choices and stakes are saved,
+and the village and the forecast are rebuilt from them.
 
 The page uses Stet's look, icons, dialog, toasts, tooltips, tabs, data table and zoomable frame. It
 leaves out extra/undo, since the saved list of trips is already a history, and lasts through a

@@ -24,7 +24,11 @@ claim before Logbook.take_back(book) {
 claim before Plan.clear(_) { dialog.confirm returned true }
 
 view Page() {
-  <main class="page light" on.keydown.escape={game.put_down()} on.mount={double_click.listen(element)}>
+  <main
+    class="page light"
+    on.keydown.escape={game.put_down()}
+    on.mount={double_click.listen(element)}
+  >
     <Masthead/>
     <div class="stage">
       <Valley/>
