@@ -312,10 +312,10 @@ test "a load is refused a stake's plot without a word of a sleeping stake, and t
   expect tab.stored(:local, "plan") == json.encode(seed_plan())
 }
 
-test "a stake that a tab hasn't heard of doesn't stop a trade between two loads" {
+test "another tab's stake, heard of or not, doesn't stop a trade between two loads" {
   tab = open_game(book: with_loads(play([]), [(:cross, 31), (:drum, 1)]))
   begin(tab, "The big drum")
-  tab.store(:local, "plan", json.encode(seed_plan()), is_heard: false)
+  tab.store(:local, "plan", json.encode(seed_plan()), is_heard: each(false, true))
   click_plot(tab, "6 Low Street")
   expect tab.is_visible("6 Low Street: the big drum")
   expect tab.stored(:local, "plan") == json.encode(seed_plan())
