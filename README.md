@@ -244,7 +244,7 @@ The ticket left these open, and they were decided so:
   trade with it on or off, even if one's plot is taken.
 - On a plot that's both staked and taken, a stake trades with the stake, and a load with the load.
 - After a refusal you're still choosing. Flipping the Plan switch calls a trade off, and so does a
-  move in another tab. Two loads trade even in a tab that has fallen behind the plan.
+  move in another tab. But what another tab does to the plan never stops two loads from trading.
 
 ## The code
 

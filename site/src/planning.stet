@@ -11,7 +11,12 @@ import ./rules/plan { Month, Plan }
 import ./rules/staking
 import ./story/outlook
 
-live saved = storage.slot("plan", Plan(), on.outside_change: game.call_off_trade())
+live saved = storage.slot("plan", Plan(), on.outside_change: hear_of_a_stake())
+
+// A trade between two loads goes on, since no stake has a part in it.
+fn hear_of_a_stake() {
+  if game.picked is some(piece) and game.village.fate(piece) == :at_home { game.call_off_trade() }
+}
 
 task report_unreadable_plan {
   run while @saved.is_unreadable
