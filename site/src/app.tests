@@ -49,6 +49,14 @@ test "a load can be sent elsewhere, unloaded, or put down by Escape" {
   expect text(tab, ".weight") == "The cart holds 0 of 4"
 }
 
+test "in March, a family that won't go says how far off the lava is" {
+  tab = open_game()
+  tab.click("The Ortegas")
+  expect text(tab, ".refused") == "The Ortegas won't go yet."
+  expect text(tab, ".reason")
+    == "The lava is 222 paces from the house, and has to come within 30. That grows by 100 if the Rangels have gone, and by 100 if Father Anselmo has gone."
+}
+
 test "a family says what would persuade it, and that does" {
   tab = open_game(book: play([], months: 1))
   tab.click("The Ortegas")

@@ -109,6 +109,28 @@ test "two loads trade on a full cart, the bar follows, and they arrive so" {
   expect tab.stored(:local, "plan") is none
 }
 
+test "two loads that have traded go back to their stakes' plots when they're loaded as planned" {
+  set_time_limit(120s)
+  tab = open_game()
+  flip_switch(tab)
+  for (piece, address) in [("The stone cross", "2 High Street"), ("The Rangels", "2 Pine Lane")] {
+    load(tab, piece, address)
+    tab.click("March, which suits")
+  }
+
+  flip_switch(tab)
+  tab.click("Load as planned")
+  trade_with(tab, "The stone cross", "2 Pine Lane")
+  expect tab.is_visible("2 Pine Lane: the stone cross")
+    and tab.is_visible("2 High Street: the Rangels")
+  for button in ["Unload the stone cross", "Unload the Rangels", "Load as planned"] {
+    tab.click(button)
+  }
+
+  expect tab.is_visible("2 High Street: the stone cross")
+    and tab.is_visible("2 Pine Lane: the Rangels")
+}
+
 test "only a piece that's bound for a plot has the button" {
   tab = open_seed_plan(book: with_loads(play([[(:cross, 9)]]), [(:drum, 10)]))
   for (piece, buttons) in [
@@ -165,6 +187,22 @@ test "the button, the piece's own plot or an empty one calls a trade off, and do
       and text(tab, ".about h2") == "The corn crib"
       and saves(tab) == before
   }
+}
+
+test "a stake's own plot calls its trade off without a word, even if a load is bound there" {
+  tab = open_game()
+  flip_switch(tab)
+  load(tab, "The stone cross", "2 High Street")
+  load(tab, "The corn crib", "1 High Street")
+  flip_switch(tab)
+  tab.click("The big drum")
+  click_plot(tab, "2 High Street")
+  expect tab.is_visible("Unload the big drum") and stakes(tab).size == 2
+  before = saves(tab)
+  begin(tab, "The stone cross")
+  expect is_choosing(tab)
+  click_plot(tab, "2 High Street")
+  expect not is_choosing(tab) and messages(tab).is_empty() and saves(tab) == before
 }
 
 test "Escape calls a trade off and puts the piece down, and then a plot picks as before" {

@@ -48,6 +48,29 @@ test "the whole tour can be walked with one key" {
   expect text(tab, ".date") == "New Year, 1944"
 }
 
+test "the tour undoes the zoom, ends with the tally, and starts at the bridge each time" {
+  tab = open_game(book: play([], months: 10))
+  tab.click("Zoom in")
+  expect tab.bounding_box(css("#land")).width > tab.bounding_box(css(".frame")).width + 1.0
+  tab.click("Fifty years later")
+  (picture, frame) = (tab.bounding_box(css("#land")), tab.bounding_box(css(".frame")))
+  expect [
+    picture.x - frame.x,
+    picture.y - frame.y,
+    picture.width - frame.width,
+    picture.height - frame.height,
+  ].all(gap => gap.abs() < 1.0)
+
+  tab.click("Everybody got out")
+  expect text(tab, ".progress") == "Stop 18 of 18"
+  expect tab.texts(css(".speech p"))[0]
+    == "That's 0 things moved, 5 left standing and 12 buried, with 0 customs kept, 0 merged and 12 lapsed. We had to make ourselves up again, almost from nothing."
+  tab.click("Leave the tour")
+  expect text(tab, ".date") == "New Year, 1944"
+  tab.click("Fifty years later")
+  expect text(tab, ".progress, .speech h2") == "Stop 1 of 18 | At the bridge"
+}
+
 test "the picture arrives at the stop, even after a change of mind on the way" {
   set_time_limit(120s)
   tab = open_game(book: play([[(:bell, 17)]], months: 10), is_still: false)

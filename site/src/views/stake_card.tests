@@ -15,6 +15,17 @@ test "the opening card mentions the plan, and the card says when a choice won't 
   expect text(tab, ".reason").starts_with("The Ortegas won't part with the oven yet. The lava is")
 }
 
+test "the first stake leaves its piece picked, and the card gives its month" {
+  tab = open_game()
+  flip_switch(tab)
+  expect text(tab, ".notice") == "Staking, not loading"
+  expect text(tab, ".blank") == "There are no stakes. With Plan on, choose a piece and then a plot."
+  load(tab, "The bell", "1 High Street")
+  expect tab.attribute("The bell", "aria-pressed") == "true"
+  expect text(tab, ".staked") == "Staked at 1 High Street for June."
+  expect text(tab, ".advice") == "Choose another plot to move the stake."
+}
+
 test "the card marks the months that suit, and gives a stake any month" {
   tab = open_game(plan: seed_plan())
   tab.click("The Rangels")

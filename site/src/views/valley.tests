@@ -317,6 +317,23 @@ test "a phone is shown the plots for a trade, even for a piece that was just sta
   expect stakes(tab).has("6 Low Street, staked for the corn crib in April")
 }
 
+test "a phone stays on the plots when the trade of a piece that was just staked is called off" {
+  tab = open_game(is_phone: true, size: (390, 664))
+  tab.tap(role(:switch, "Plan"))
+  for (target, shows_plots) in [
+    ("The bell", true),
+    ("1 High Street", false),
+    ("Trade plots", true),
+    ("Trade plots", true),
+  ] {
+    tab.tap(target)
+    expect is_in_view(tab, "2 High Street") == shows_plots
+    expect is_in_view(tab, "The bell") == not shows_plots
+  }
+
+  expect tab.attribute("Trade plots", "aria-pressed") == "false"
+}
+
 test "a phone that's planning is shown the plots for any piece, and then the old village again" {
   tab = open_game(is_phone: true)
   tab.tap(role(:switch, "Plan"))
