@@ -4,6 +4,7 @@ import widgets/toasts
 import widgets/tooltips
 import ./double_click
 import ./game
+import ./hand
 import ./rules/logbook { Logbook }
 import ./rules/plan { Plan }
 import ./views/card { Card }
@@ -26,7 +27,7 @@ claim before Plan.clear(_) { dialog.confirm returned true }
 view Page() {
   <main
     class="page light"
-    on.keydown.escape={game.put_down()}
+    on.keydown.escape={hand.hear(:put_down)}
     on.mount={double_click.listen(element)}
   >
     <Masthead/>

@@ -1,7 +1,8 @@
-// The page's state, and all that the player can do to it.
+// The game's state, and all that the player can do to it.
 import storage
 import widgets/dialog
 import widgets/toasts
+import ./hand
 import ./motion
 import ./rules/forecast
 import ./rules/land { Plot }
@@ -28,14 +29,6 @@ pub live course = @saved.value.course
 pub live village = @saved.value.village()
 pub live entries = chronicle.entries(@saved.value.history())
 
-pub var picked: Piece? = none
-
-// A piece stays picked once it's staked, so that its card can show the month that it got.
-pub var is_just_staked = false
-
-// The next plot that's chosen is one to trade with. Any other move calls that off.
-pub var is_trading = false
-
 // A month is over and saved as soon as its cart is sent. This is only how far the picture has
 // caught up, from 0 to 1.
 pub var trip = 1.0
@@ -52,14 +45,13 @@ fn finish_trip() {
 }
 
 fn hear_of_a_move() {
-  call_off_trade()
+  hand.hear(:game_changed_elsewhere)
   finish_trip()
 }
 
 // Makes a move in the logbook that the player has `seen`. If another tab has played on since, this
 // one only catches up, and the answer is false.
 fn record(seen: Logbook, move: pure fn(edit Logbook)) -> Bool {
-  call_off_trade()
   @saved.change(newest => {
     if newest != seen { return false }
     move(edit newest)
@@ -78,16 +70,8 @@ pub fn catch_up() -> Bool {
 
 pub fn pick(piece: Piece) {
   finish_trip()
-  (@picked, @is_just_staked, @is_trading) = (piece, false, false)
+  hand.hear(:picked(piece))
 }
-
-pub fn note_staked() { @is_just_staked = true }
-
-pub fn put_down() { (@picked, @is_trading) = (none, false) }
-
-pub fn begin_trade() { (@is_just_staked, @is_trading) = (false, true) }
-
-pub fn call_off_trade() { @is_trading = false }
 
 pub fn ask_for_a_piece() {
   toasts.show("First choose a family or a thing in the old village.")
@@ -95,26 +79,29 @@ pub fn ask_for_a_piece() {
 
 pub fn choose_plot(plot: Plot) {
   if @village.holder(plot) is some(holder) { return pick(holder) }
-  piece = @picked else return ask_for_a_piece()
+  piece = hand.picked else return ask_for_a_piece()
   if @village.refusal(piece) is some(refusal) {
     return toasts.show(remarks.refusal(piece, refusal))
   }
 
-  if record(@saved.value, it => it.load(piece, plot)) { put_down() }
+  if record(@saved.value, it => it.load(piece, plot)) { hand.hear(:loaded) }
 }
 
 pub fn load_as_planned(plan: Plan) {
   if not record(@saved.value, it => forecast.load_as_planned(edit it, plan)) { return }
-  put_down()
+  hand.hear(:loaded)
   finish_trip()
 }
 
-pub fn unload(piece: Piece) { _ = record(@saved.value, it => it.unload(piece)) }
+pub fn unload(piece: Piece) {
+  hand.hear(:unloaded)
+  _ = record(@saved.value, it => it.unload(piece))
+}
 
 pub action send_cart() {
   skip if running
 
-  call_off_trade()
+  hand.hear(:send_pressed)
   seen = @saved.value
   if @village.cargo().is_empty() {
     detail = "The month will pass, and the lava won't wait."
@@ -123,14 +110,14 @@ pub action send_cart() {
   }
 
   if not record(seen, it => it.send_cart()) { return }
-  put_down()
+  hand.hear(:cart_sent)
   show_trip()
 }
 
 pub action take_back() {
   skip if running
 
-  call_off_trade()
+  hand.hear(:take_back_pressed)
   seen = @saved.value
   today = seen.village()
   if not today.cargo().is_empty() {
@@ -140,12 +127,12 @@ pub action take_back() {
   }
 
   _ = record(seen, it => it.take_back())
-  put_down()
+  hand.hear(:month_taken_back)
   finish_trip()
 }
 
 pub fn begin_again(chosen: Course) {
   @saved.set(Logbook { course: chosen })
-  put_down()
+  hand.hear(:begun_again)
   finish_trip()
 }

@@ -4,6 +4,7 @@ import storage
 import widgets/dialog
 import widgets/toasts
 import ./game
+import ./hand
 import ./rules/forecast { Forecast }
 import ./rules/land { Plot }
 import ./rules/pieces { Piece }
@@ -11,12 +12,7 @@ import ./rules/plan { Month, Plan }
 import ./rules/staking
 import ./story/outlook
 
-live saved = storage.slot("plan", Plan(), on.outside_change: hear_of_a_stake())
-
-// A trade between two loads goes on, since no stake has a part in it.
-fn hear_of_a_stake() {
-  if game.picked is some(piece) and game.village.fate(piece) == :at_home { game.call_off_trade() }
-}
+live saved = storage.slot("plan", Plan(), on.outside_change: hand.hear(:plan_changed_elsewhere))
 
 task report_unreadable_plan {
   run while @saved.is_unreadable
@@ -32,14 +28,13 @@ var is_switched_on = false
 pub live is_on = @is_switched_on and not game.village.is_over()
 
 pub fn turn(is_wanted: Bool) {
-  game.call_off_trade()
+  hand.hear(:switch_flipped)
   @is_switched_on = is_wanted
 }
 
 // Changes the plan that the player has `seen`. If another tab has changed it or played on since,
 // this one only catches up, and the answer is false.
 fn revise(seen: Plan, revision: pure fn(edit Plan)) -> Bool {
-  game.call_off_trade()
   was_behind = game.catch_up()
   @saved.change(newest => {
     if was_behind or newest != seen { return false }
@@ -54,23 +49,27 @@ pub fn choose_plot(plot: Plot) {
   if @foreseen.outcome_at(plot) is some(outcome) { return game.pick(outcome.stake.piece) }
   today = game.village
   if today.holder(plot) is some(holder) { return game.pick(holder) }
-  piece = game.picked else return game.ask_for_a_piece()
+  piece = hand.picked else return game.ask_for_a_piece()
   if outlook.refusal(today, piece) is some(refusal) { return toasts.show(refusal) }
 
-  if revise(@current, it => staking.place(edit it, today, piece, plot)) { game.note_staked() }
+  if revise(@current, it => staking.place(edit it, today, piece, plot)) { hand.hear(:staked) }
 }
 
 pub fn set_month(piece: Piece, month: Month) {
+  hand.hear(:month_chosen)
   _ = revise(@current, it => it.set_month(piece, month))
 }
 
-pub fn remove(piece: Piece) { _ = revise(@current, it => it.remove(piece)) }
+pub fn remove(piece: Piece) {
+  hand.hear(:stake_removed)
+  _ = revise(@current, it => it.remove(piece))
+}
 
 pub live has_load = @foreseen.going().any(stake => stake.month == game.village.month)
 
 // A tab that has fallen behind the plan only catches up, here too.
 pub fn follow() {
-  game.call_off_trade()
+  hand.hear(:load_as_planned_pressed)
   seen = copy @current
   @saved.read_again()
   if @current == seen { game.load_as_planned(seen) } else { _ = game.catch_up() }
@@ -79,7 +78,7 @@ pub fn follow() {
 pub action clear() {
   skip if running
 
-  game.call_off_trade()
+  hand.hear(:clear_pressed)
   seen = @current
   detail = "Every stake is removed, even those of pieces that are loaded or settled."
   is_sure = await dialog.confirm(

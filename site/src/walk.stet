@@ -1,5 +1,6 @@
 // Where the tour has got to.
 import ./game
+import ./hand
 import ./motion
 import ./paint/brush { spot }
 import ./paint/camera
@@ -43,7 +44,7 @@ fn on_the_way(to: Postcard) -> Postcard {
 }
 
 pub fn begin() {
-  game.put_down()
+  hand.hear(:tour_begun)
   (@is_on, @position, @departure) = (true, 0, none)
 }
 

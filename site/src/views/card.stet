@@ -1,6 +1,7 @@
 // The card about whatever the player has picked, or about how to play.
 import icons { Icon }
 import ../game
+import ../hand
 import ../planning
 import ../rules/pieces { Piece }
 import ../story/names
@@ -12,7 +13,7 @@ import ./stake_card { StakeCard }
 
 pub view Card() {
   <section id="card" class="sheet about" aria-label="Details" aria-live="polite" tabindex="-1">
-    if game.picked is some(piece) { <Details piece={piece}/> } else { <Guide/> }
+    if hand.picked is some(piece) { <Details piece={piece}/> } else { <Guide/> }
   </section>
 }
 
@@ -23,7 +24,7 @@ view Details(piece: Piece) {
       <h2>{names.title(piece)}</h2>
       <small class="muted">"Weight {piece.weight}"</small>
     </div>
-    <button class="ghost icon" aria-label="Close" on.click={game.put_down()}>
+    <button class="ghost icon" aria-label="Close" on.click={hand.hear(:put_down)}>
       <Icon name={icons.x}/>
     </button>
   </header>
@@ -35,14 +36,14 @@ view Details(piece: Piece) {
     if trading.is_offered(piece) {
       <button
         class="small"
-        aria-pressed={game.is_trading}
+        aria-pressed={hand.is_trading}
         on.click={trading.begin_or_call_off(piece)}
       >
         <Icon name={icons.arrow_left_right}/>"Trade plots"
       </button>
     }
   </div>
-  if game.is_trading {
+  if hand.is_trading {
     <TradingAdvice/>
   } else if planning.is_on {
     <StakingAdvice piece={piece}/>

@@ -1,5 +1,6 @@
 // Every custom and how it stands, or just those of the piece that's picked.
 import ../game
+import ../hand
 import ../rules/customs { Custom }
 import ../rules/pieces { Piece }
 import ../rules/prospects
@@ -10,7 +11,7 @@ import ./portrait { Portrait }
 import ./standing_badge { StandingBadge }
 
 pub view CustomList() {
-  live shown = if game.picked is some(piece) {
+  live shown = if hand.picked is some(piece) {
     customs.needing(piece)
   } else {
     Custom.all.map(it => it)
@@ -19,14 +20,14 @@ pub view CustomList() {
   <ul class="customs" tabindex="-1">
     for custom in @shown { <Row custom={custom}/> }
   </ul>
-  if game.picked is not none {
-    <button class="link" on.click={game.put_down()}>"Show every custom"</button>
+  if hand.picked is not none {
+    <button class="link" on.click={hand.hear(:put_down)}>"Show every custom"</button>
   }
 }
 
 view Row(custom: Custom) {
   live standing = customs.standing(game.village, custom)
-  live shows_hint = (game.picked is not none or @standing is :lapsed(_))
+  live shows_hint = (hand.picked is not none or @standing is :lapsed(_))
     and prospects.can_begin(game.village, custom.blend)
 
   <li>

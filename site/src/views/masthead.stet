@@ -1,5 +1,6 @@
 import icons { Icon }
 import ../game
+import ../hand
 import ../rules/village { cart_count }
 import ../story/names
 import ../walk
@@ -10,7 +11,7 @@ pub view Masthead() {
   live month = game.village.month
 
   fn ask_to_begin_again() {
-    game.call_off_trade()
+    hand.hear(:begin_again_pressed)
     @is_asking = true
   }
 

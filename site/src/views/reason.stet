@@ -1,6 +1,7 @@
 // Repeats the card's reason that a piece can't be loaded, while that's below the screen's edge.
 import page { Rect }
 import ../game
+import ../hand
 import ../planning
 import ../story/remarks
 
@@ -8,7 +9,7 @@ const gap = 8.0
 
 pub view Reason() {
   if not planning.is_on
-      and game.picked is some(piece)
+      and hand.picked is some(piece)
       and game.village.fate(piece) == :at_home
       and game.village.refusal(piece) is some(refusal) {
     <Note key={piece} sentence={remarks.refusal(piece, refusal)}/>

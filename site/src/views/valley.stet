@@ -7,6 +7,7 @@ import extra/zoomable { Zoomable }
 import extra/zoomable/zoom { Extent, Zoom }
 import ../double_click
 import ../game
+import ../hand
 import ../paint/scene { Scene }
 import ../planning
 import ../rules/land { Plot, Point }
@@ -21,11 +22,11 @@ import ./plan_switch { PlanSwitch }
 
 live scene = Scene {
   village: game.village,
-  picked: game.picked,
+  picked: hand.picked,
   trip: game.trip,
   outcomes: planning.foreseen.outcomes,
   is_planning: planning.is_on,
-  is_trading: game.is_trading,
+  is_trading: hand.is_trading,
   open_to_trade: trading.open_plots,
 }
 
@@ -34,9 +35,9 @@ fn is_narrow() -> Bool { Window.matches_media("(max-width: 600px)") }
 // A phone has room for one bank of the river at a time, so it's shown the one that's needed next.
 live phone_view = if game.trip < 1.0 or game.village.is_over() {
   Zoom()
-} else if game.picked is some(piece)
-    and not (planning.is_on and game.is_just_staked)
-    and (game.is_trading or @scene.placing() == piece or game.village.site(piece) != piece.home) {
+} else if hand.picked is some(piece)
+    and not (planning.is_on and hand.is_just_staked)
+    and (hand.is_trading or @scene.placing() == piece or game.village.site(piece) != piece.home) {
   Zoom(scale: 2.1, x: 0.76, y: 0.59)
 } else {
   Zoom(scale: 2.0, x: 0.27, y: 0.59)
@@ -66,7 +67,7 @@ fn follow_focus(at: Point) {
 
 pub view Valley() {
   task follow_the_player {
-    restart on @phone_view, game.is_trading
+    restart on @phone_view, hand.is_trading
 
     if is_narrow() { @shown = @phone_view }
   }
@@ -115,7 +116,7 @@ view Targets() {
         at={point}
         aria-label={names.title(piece)}
         aria-description={planning_note(piece)}
-        aria-pressed={game.picked == piece}
+        aria-pressed={hand.picked == piece}
         on.click={game.pick(piece)}
       />
     }
@@ -128,7 +129,7 @@ view Targets() {
       aria-description={trade_note(plot)}
       data-tip={plot_hint(plot)}
       on.click={
-        if game.is_trading { double_click.ignore_the_rest(event.client_x, event.client_y) }
+        if hand.is_trading { double_click.ignore_the_rest(event.client_x, event.client_y) }
         choose_plot(plot)
       }
     />
@@ -136,8 +137,8 @@ view Targets() {
 }
 
 fn choose_plot(plot: Plot) {
-  if game.is_trading {
-    trading.choose_plot(plot)
+  if hand.trader is some(piece) {
+    trading.choose_plot(piece, plot)
   } else if planning.is_on {
     planning.choose_plot(plot)
   } else {
