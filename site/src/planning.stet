@@ -8,7 +8,7 @@ import ./hand
 import ./rules/forecast { Forecast }
 import ./rules/land { Plot }
 import ./rules/pieces { Piece }
-import ./rules/plan { Month, Plan }
+import ./rules/plan { Month, Plan, Stake }
 import ./rules/staking
 import ./story/outlook
 
@@ -26,6 +26,20 @@ pub live foreseen = Forecast(game.village, @current)
 
 var is_switched_on = false
 pub live is_on = @is_switched_on and not game.village.is_over()
+
+// The hints go by the stakes only while planning.
+pub live counted_stakes: List<Stake> = if @is_on {
+  @foreseen.outcomes.map(it => it.stake)
+} else {
+  []
+}
+
+// The pieces at home that the plan leaves out. They're marked only while planning.
+pub live unstaked: List<Piece> = if @is_on {
+  Piece.all.filter(it => game.village.fate(it) == :at_home and @foreseen.outcome_of(it) is none)
+} else {
+  []
+}
 
 pub fn turn(is_wanted: Bool) {
   hand.hear(:switch_flipped)

@@ -19,37 +19,13 @@ import ./volcano
 pub data Scene {
   village: Village,
   picked: Piece?,
+  placing: Piece?,
   trip: F64,
   outcomes: List<Outcome>,
   is_planning: Bool,
-  is_trading: Bool,
+  counted_stakes: List<Stake>,
+  unstaked: List<Piece>,
   open_to_trade: List<Plot>,
-}
-
-// The piece that's picked, if choosing a free plot would load or stake it.
-pub fn Scene.placing(self) -> Piece? {
-  if @is_trading { return none }
-  piece = try @picked
-  can_place = if @is_planning {
-    @village.fate(piece) == :at_home
-  } else {
-    @village.refusal(piece) is none
-  }
-
-  if can_place { piece } else { none }
-}
-
-// The hints go by the stakes only while planning.
-pub fn Scene.counted_stakes(self) -> List<Stake> {
-  if @is_planning { @outcomes.map(outcome => outcome.stake) } else { [] }
-}
-
-// The pieces at home that the plan leaves out. They're marked only while planning.
-pub fn Scene.unstaked(self) -> List<Piece> {
-  if not @is_planning { return [] }
-  Piece.all.filter(piece => {
-    @village.fate(piece) == :at_home and @outcomes.all(it => it.stake.piece != piece)
-  })
 }
 
 fn Scene.day(self) -> F64 {
@@ -58,13 +34,13 @@ fn Scene.day(self) -> F64 {
 
 pub fn Scene.paint_land(self, pen: Pen) {
   @paint_ground(pen)
-  marks.paint_plots(pen, @village, @placing() is not none)
+  marks.paint_plots(pen, @village, @placing is not none)
   circles = threads.circles(@village)
     .filter(it => it.since != @village.month - 1 or journey.unloading(@trip) == 1.0)
   threads.paint_circles(pen, circles)
   if @picked is some(piece) { threads.paint_ties(pen, @village, piece) }
   if @picked is some(piece) { marks.paint_halo(pen, @village.site(piece)) }
-  if @counted_stakes().first_where(it => it.piece == @picked) is some(stake) {
+  if @counted_stakes.first_where(it => it.piece == @picked) is some(stake) {
     marks.paint_halo(pen, land.center(stake.plot))
   }
 
@@ -76,10 +52,10 @@ pub fn Scene.paint_land(self, pen: Pen) {
   stakes.paint(pen, @village, @outcomes)
 
   if @picked is some(piece) { marks.paint_alarm(pen, @village, piece) }
-  if @placing() is some(piece) { threads.paint_hints(pen, @village, piece, @counted_stakes()) }
+  if @placing is some(piece) { threads.paint_hints(pen, @village, piece, @counted_stakes) }
   if @trip == 1.0 { marks.paint_badges(pen, @village) }
   if @is_planning { stakes.paint_weights(pen, @village) }
-  for piece in @unstaked() { stakes.paint_no_stake(pen, piece) }
+  for piece in @unstaked { stakes.paint_no_stake(pen, piece) }
   for plot in @open_to_trade { marks.paint_trade_arrows(pen, plot) }
 }
 

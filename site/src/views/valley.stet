@@ -5,7 +5,7 @@ import page
 import extra/gestures { Motion }
 import extra/zoomable { Zoomable }
 import extra/zoomable/zoom { Extent, Zoom }
-import ../double_click
+import ../choosing
 import ../game
 import ../hand
 import ../paint/scene { Scene }
@@ -23,10 +23,12 @@ import ./plan_switch { PlanSwitch }
 live scene = Scene {
   village: game.village,
   picked: hand.picked,
+  placing: choosing.placing,
   trip: game.trip,
   outcomes: planning.foreseen.outcomes,
   is_planning: planning.is_on,
-  is_trading: hand.is_trading,
+  counted_stakes: planning.counted_stakes,
+  unstaked: planning.unstaked,
   open_to_trade: trading.open_plots,
 }
 
@@ -37,7 +39,7 @@ live phone_view = if game.trip < 1.0 or game.village.is_over() {
   Zoom()
 } else if hand.picked is some(piece)
     and not (planning.is_on and hand.is_just_staked)
-    and (hand.is_trading or @scene.placing() == piece or game.village.site(piece) != piece.home) {
+    and (hand.is_trading or choosing.placing == piece or game.village.site(piece) != piece.home) {
   Zoom(scale: 2.1, x: 0.76, y: 0.59)
 } else {
   Zoom(scale: 2.0, x: 0.27, y: 0.59)
@@ -128,21 +130,8 @@ view Targets() {
       aria-label={plot_label(plot)}
       aria-description={trade_note(plot)}
       data-tip={plot_hint(plot)}
-      on.click={
-        if hand.is_trading { double_click.ignore_the_rest(event.client_x, event.client_y) }
-        choose_plot(plot)
-      }
+      on.click={choosing.click_plot(plot, event.client_x, event.client_y)}
     />
-  }
-}
-
-fn choose_plot(plot: Plot) {
-  if hand.trader is some(piece) {
-    trading.choose_plot(piece, plot)
-  } else if planning.is_on {
-    planning.choose_plot(plot)
-  } else {
-    game.choose_plot(plot)
   }
 }
 
@@ -150,7 +139,7 @@ fn choose_plot(plot: Plot) {
 fn planning_note(piece: Piece) -> Text? {
   if not planning.is_on or game.village.fate(piece) != :at_home { return none }
   weight = "Weight {piece.weight}"
-  if @scene.unstaked().has(piece) { "{weight}. No stake" } else { weight }
+  if planning.unstaked.has(piece) { "{weight}. No stake" } else { weight }
 }
 
 fn trade_note(plot: Plot) -> Text? {
@@ -170,8 +159,8 @@ fn plot_label(plot: Plot) -> Text {
 
 // Says in words what the stars on a plot mean.
 fn plot_hint(plot: Plot) -> Text? {
-  piece = try @scene.placing()
-  stakes = @scene.counted_stakes()
+  piece = try choosing.placing
+  stakes = planning.counted_stakes
   helped = prospects.helped(game.village, piece, plot, stakes: stakes)
   blended = prospects.blended(game.village, piece, plot, stakes: stakes)
   titles = helped.map(it => lore.of(it).title) + blended.map(it => lore.of_blend(it).title)
