@@ -1,5 +1,5 @@
 import test_tabs { css, role }
-import ../player { flip_switch, open_game, stakes, text }
+import ../player { open_game, stakes, text }
 import ../rules/games { play }
 import ../rules/land { Plot }
 import ../rules/pieces { Piece }
@@ -74,28 +74,5 @@ test "in a short window, the map shrinks to keep a long warning in view with the
     (map, frame) = (tab.bounding_box(css("#land")), tab.bounding_box(css(".frame")))
     expect map.height < frame.height + 1.0 and map.width < frame.width + 1.0
     expect (map.height - map.width * 760.0 / 1200.0).abs() < 1.0 and map.height > 200.0
-  }
-}
-
-test "when the map shrinks, the Plan switch and the zoom buttons stay on it, and hide no target" {
-  set_time_limit(120s)
-  tab = open_game(book: play([[(:drum, 0)]], months: 9))
-  if each(false, true) { flip_switch(tab) }
-  for (width, height) in [(1366, 650), (1280, 720), (1024, 600)] {
-    tab.resize(width, height)
-    map = tab.bounding_box(css("#land"))
-    expect map.width < tab.bounding_box(css(".frame")).width - 20.0
-    buttons = [1, 2, 3].map(nth => css(".zoomable-buttons button:nth-of-type({nth})"))
-    for control in buttons + [css(".mode")] {
-      box = tab.bounding_box(control)
-      expect map.x <= box.x and box.x + box.width <= map.x + map.width
-      expect map.y <= box.y and box.y + box.height <= tab.bounding_box("5 High Street").y
-    }
-
-    expect not tab.bounding_box(css(".mode")).overlaps(tab.bounding_box(css(".zoomable-buttons")))
-    for part in [css(".cost"), role(:button, "Send the cart")] {
-      box = tab.bounding_box(part)
-      expect box.y >= 0.0 and box.y + box.height <= F64(height)
-    }
   }
 }

@@ -65,6 +65,8 @@ pub view MapFrame(children: view()) {
     on.mount={ResizeObserver(_ => stop_at_the_edges()).observe(element)}
   >
     if not game.village.is_over() { <PlanSwitch/> }
-    <Zoomable label="The valley" most={most_zoom} fills={true} zoom={edit @shown}>children()</Zoomable>
+    <Zoomable label="The valley" most={most_zoom} fills={true} zoom={edit @shown}>
+      children()
+    </Zoomable>
   </div>
 }

@@ -5,8 +5,8 @@ import ../game
 import ../hand
 import ../planning
 
-// The old village is on the west bank, and the plots are on the east. `x` and `y` give the middle of
-// a view, as shares of the valley's width and height.
+// The old village is on the west bank, and the plots are on the east. `x` and `y` give the middle
+// of a view, as shares of the valley's width and height.
 const old_village = Zoom(scale: 2.0, x: 0.27, y: 0.59)
 const plots = Zoom(scale: 2.1, x: 0.76, y: 0.59)
 const both_banks = Zoom()
