@@ -1,7 +1,7 @@
 import json
 import test_tabs { css, open_tab, role }
 import ./player { load, open_game, text }
-import ./rules/games { play }
+import ./rules/games { play, with_loads }
 
 with test_tabs
 
@@ -119,8 +119,7 @@ test "taking back a month asks first just when the cart is loaded" {
 }
 
 test "Escape, or one Enter too many, keeps the load and the piece that's picked" {
-  var book = play([], months: 9)
-  book.load(:drum, 0)
+  book = with_loads(play([], months: 9), [(:drum, 0)])
   tab = open_game(book: book)
   tab.click("The radio")
   tab.press_in("Take back a month", "enter")
@@ -140,10 +139,9 @@ test "a yes about one load doesn't drop another, which a second tab has made sin
 }
 
 test "a tab that hasn't heard of a load doesn't drop it by taking back a month" {
-  var book = play([[(:bell, 0)]])
+  book = play([[(:bell, 0)]])
   tab = open_game(book: book)
-  book.load(:drum, 1)
-  tab.store(:local, "logbook", json.encode(book), is_heard: false)
+  tab.store(:local, "logbook", json.encode(with_loads(book, [(:drum, 1)])), is_heard: false)
   tab.click("Take back a month")
   expect text(tab, ".date, .weight") == "April 1943 · cart 2 of 10 | The cart holds 1 of 4"
 }
@@ -218,8 +216,7 @@ test "no move is made in a game that the player hasn't seen, and the tab catches
   tab = open_game(book: play([[(:bell, 0)]]))
   load(tab, "The big drum", "2 Ox Lane")
   tab.click("The beehives")
-  var newer = play([[(:bell, 0)], [(:cross, 1)]])
-  newer.load(:drum, 2)
+  newer = with_loads(play([[(:bell, 0)], [(:cross, 1)]]), [(:drum, 2)])
   tab.store(:local, "logbook", json.encode(newer), is_heard: false)
   move = each("3 Ox Lane", "Unload the big drum", "Send the cart", "Take back a month")
   tab.click(move)

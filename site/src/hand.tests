@@ -1,7 +1,6 @@
 import test_tabs { css, role }
 import ./player { open_game, text }
-import ./rules/games { play }
-import ./rules/plan { seed_plan }
+import ./rules/games { play, seed_plan }
 
 with test_tabs
 

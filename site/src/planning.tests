@@ -1,17 +1,9 @@
 import json
 import test_tabs { css, open_tab, role }
-import ./player { click_plot, flip_switch, load, open_game, stakes, text }
-import ./rules/forecast { best_plan }
-import ./rules/games { best_game, play }
-import ./rules/plan { plan_of, seed_plan }
+import ./player { click_plot, flip_switch, load, open_game, seed_stakes, stakes, text }
+import ./rules/games { best_game, best_plan, plan_of, play, seed_plan, with_loads }
 
 with test_tabs
-
-const seed_stakes: List<Text> = [
-  "1 High Street, staked for the corn crib in April",
-  "2 High Street, staked for the stone cross in March",
-  "2 Pine Lane, staked for the Rangels in May",
-]
 
 test "while the switch is on, a piece and a plot make a stake, and the stars count it" {
   tab = open_game()
@@ -42,8 +34,7 @@ test "a staked plot picks its piece, whose stake then moves and keeps its month"
 }
 
 test "planning never loads, and says why a piece can't be staked" {
-  var book = play([[(:bell, 0)]])
-  book.load(:drum, 1)
+  book = with_loads(play([[(:bell, 0)]]), [(:drum, 1)])
   tab = open_game(book: book)
   flip_switch(tab)
   tab.click("6 Low Street")

@@ -42,6 +42,13 @@ pub fn click_plot(tab: BrowserTab, address: Str) {
 // What the map says of each plot that has a stake.
 pub fn stakes(tab: BrowserTab) -> List<Text> { labels(tab, ".target[aria-label*=staked]") }
 
+// What `stakes` gives for `seed_plan`.
+pub const seed_stakes: List<Text> = [
+  "1 High Street, staked for the corn crib in April",
+  "2 High Street, staked for the stone cross in March",
+  "2 Pine Lane, staked for the Rangels in May",
+]
+
 pub fn labels(tab: BrowserTab, selector: Str) -> List<Text> {
   List.filled_by(tab.count(css(selector)), i => {
     tab.attribute(css(":nth-child({i + 1} of {selector})"), "aria-label")

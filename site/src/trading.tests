@@ -1,19 +1,13 @@
 import json
 import test_tabs { BrowserTab, css, open_tab, role, wait }
-import ./player { click_plot, color, flip_switch, labels, load, open_game, stakes, text }
-import ./rules/games { play }
+import ./player {
+  click_plot, color, flip_switch, labels, load, open_game, seed_stakes, stakes, text,
+}
+import ./rules/games { plan_of, play, seed_plan, with_loads }
 import ./rules/logbook { Logbook }
 import ./rules/pieces { Piece }
-import ./rules/plan { plan_of, seed_plan }
-import ./rules/trade { with_loads }
 
 with test_tabs
-
-const seed_stakes: List<Text> = [
-  "1 High Street, staked for the corn crib in April",
-  "2 High Street, staked for the stone cross in March",
-  "2 Pine Lane, staked for the Rangels in May",
-]
 
 const stake_and_load = "A stake can't trade plots with what's on the cart."
 

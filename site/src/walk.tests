@@ -1,5 +1,6 @@
 import ./paint/brush { Spot }
 import ./paint/camera { Camera }
+import ./rules/games { drawn_game }
 import ./rules/land
 import ./rules/lava { Course }
 import ./rules/logbook { Load, Logbook }
@@ -38,7 +39,7 @@ test "each stop shows the guide, and all that she points out" (
   abandoned: List<Piece>,
   trips: [List<Load>; 10],
 ) {
-  drawn = Logbook { course, trips: trips.map(trip => trip) }.village()
+  drawn = drawn_game(course, trips).village()
   for village in [rescue(course, abandoned), drawn] {
     for sight in tour.stops(village) {
       picture = view_of(village, sight)

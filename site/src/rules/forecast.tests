@@ -1,20 +1,5 @@
-import ./customs { Custom }
-import ./games { best_game, play }
-import ./land { Plot }
-import ./lava { Course }
-import ./plan { Month, plan_of, seed_plan }
-
-// The ticket's sixth case, in which no custom lapses.
-pub fn best_plan() -> Plan {
-  var plan = Plan()
-  for month, trip in best_game(:plaza).trips {
-    for load in trip {
-      plan.add(Stake { piece: load.piece, plot: load.plot, month })
-    }
-  }
-
-  plan
-}
+import ./games { Sketch, best_game, best_plan, plan_of, play, seed_plan, with_loads }
+import ./customs
 
 fn march() -> Village { play([]).village() }
 
@@ -49,14 +34,12 @@ test "the forecast starts from the cart as it's loaded" {
     (Piece.bell, 31, Failure.cart_full),
     (Piece.bell, 1, Failure.cart_full),
   )
-  var book = play([])
-  book.load(piece, plot)
+  book = with_loads(play([]), [(piece, plot)])
   expect failures(book.village(), seed_plan()) == [(Piece.cross, failed)]
 }
 
 test "a sleeping stake has no outcome, and doesn't send its piece elsewhere" {
-  var book = play([])
-  book.load(:cross, 31)
+  var book = with_loads(play([]), [(:cross, 31)])
   expect Forecast(book.village(), seed_plan()).outcome_of(:cross) is none
   expect seed_blessing(book.village(), seed_plan()) == :lapsed(:too_far(:crib, :cross))
   load_as_planned(edit book, seed_plan())
@@ -71,8 +54,7 @@ test "a stake whose month has passed isn't tried again" {
 }
 
 test "the lava is blamed before the owner, and the owner before the cart or the plot" {
-  var book = play([])
-  book.load(:bell, 0)
+  book = with_loads(play([]), [(:bell, 0)])
   expect failures(book.village(), plan_of([(:bench, 0, 0)]))
     == [(Piece.bench, Failure.unwilling(:fausto))]
   expect failures(book.village(), plan_of([(:bench, 0, 5)])) == [(Piece.bench, Failure.lava_first)]
@@ -91,36 +73,7 @@ test "a whole plan is followed to the ending that was forecast all along" {
   expect book.village() == ending and Forecast(ending, plan).outcomes.is_empty()
 }
 
-// A game that has begun, and a plan for it. With few plots and early months, stakes often clash.
-type Lot = Int where 0 <= it < 16
-type Early = Int where 0 <= it < 4
-
-pub data Sketch {
-  course: Course,
-  months_gone: Early,
-  loads: [(Piece, Lot); 5],
-  early: [(Piece, Lot, Early); 8],
-  late: [(Piece, Plot, Month); 12],
-}
-
-pub fn Sketch.book(self) -> Logbook {
-  var book = Logbook { course: @course }
-  for i, (piece, plot) in @loads {
-    book.load(piece, plot)
-    if i < @months_gone { book.send_cart() }
-  }
-
-  book
-}
-
-pub fn Sketch.plan(self) -> Plan {
-  var plan = Plan()
-  for (piece, plot, month) in @late { plan.add(Stake { piece, plot, month }) }
-  for (piece, plot, month) in @early { plan.add(Stake { piece, plot, month }) }
-  plan
-}
-
-// The ticket's list of reasons, for a stake whose turn has come.
+// Why a stake fails once its turn has come, with the reasons in the order that README.md gives.
 fn first_reason(village: Village, stake: Stake) -> Failure? {
   if stake.month < village.month { return :month_passed }
   if village.lava.covers(stake.piece.home, village.month) { return :lava_first }

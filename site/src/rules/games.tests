@@ -1,4 +1,4 @@
-// Games for other tests to use. The plots are numbered like this.
+// Games and plans for other tests to use. The plots are numbered like this.
 //
 //      0   1   2   3   4        High Street
 //    5   6   7   8   9  10      Pine Lane
@@ -10,6 +10,7 @@ import ./land { Plot }
 import ./lava { Course }
 import ./logbook { Load, Logbook }
 import ./pieces { Piece }
+import ./plan { Month, Plan, Stake }
 
 // This goes by the picture above, and not by paces.
 pub fn touch(a: Plot, b: Plot) -> Bool {
@@ -31,21 +32,31 @@ pub fn touch(a: Plot, b: Plot) -> Bool {
   (down, across) == (0, 2) or (down, across) == (1, 1)
 }
 
+// Loads a game's empty cart, and doesn't send it. No load may be refused.
+pub fn with_loads(take book: Logbook, loads: List<(Piece, Plot)>) -> Logbook {
+  for (piece, plot) in loads {
+    book.load(piece, plot)
+    expect book.cart.has(Load { piece, plot })
+  }
+
+  expect book.cart.size == loads.size
+  book
+}
+
 // Sends each trip, and then empty carts until `months` have gone by. No load may be refused.
 pub fn play(trips: List<List<(Piece, Plot)>>, months: Int = 0, course: Course = :plaza) -> Logbook {
   var book = Logbook { course }
   for trip in trips {
-    for (piece, plot) in trip {
-      book.load(piece, plot)
-      expect book.cart.has(Load { piece, plot })
-    }
-
+    book = with_loads(book, trip)
     book.send_cart()
   }
 
   for _ in trips.size..months { book.send_cart() }
   book
 }
+
+// A game whose trips were drawn at random, so the rules may refuse any of its loads.
+pub fn drawn_game(course: Course, trips: [List<Load>]) -> Logbook { Logbook { course, trips } }
 
 // This keeps five customs and merges two. It loses the rest, in each of the four ways.
 pub fn mixed_game() -> Logbook {
@@ -106,4 +117,56 @@ pub fn best_game(course: Course) -> Logbook {
   }
 
   play(trips, course: course)
+}
+
+// The stakes get their months in this order.
+pub fn plan_of(stakes: List<(Piece, Plot, Month)>) -> Plan {
+  var plan = Plan()
+  for (piece, plot, month) in stakes { plan.add(Stake { piece, plot, month }) }
+  plan
+}
+
+// This stakes the three pieces of Seed Blessing, and keeps it.
+pub fn seed_plan() -> Plan { plan_of([(:crib, 0, 1), (:cross, 1, 0), (:rangels, 6, 2)]) }
+
+// This plans the best game on the plaza course, so no custom lapses.
+pub fn best_plan() -> Plan {
+  var plan = Plan()
+  for month, trip in best_game(:plaza).trips {
+    for load in trip {
+      plan.add(Stake { piece: load.piece, plot: load.plot, month })
+    }
+  }
+
+  plan
+}
+
+// With few plots and early months, stakes often clash.
+type Lot = Int where 0 <= it < 16
+type Early = Int where 0 <= it < 4
+
+// A game that has begun, and a plan for it.
+pub data Sketch {
+  course: Course,
+  months_gone: Early,
+  loads: [(Piece, Lot); 5],
+  early: [(Piece, Lot, Early); 8],
+  late: [(Piece, Plot, Month); 12],
+}
+
+pub fn Sketch.book(self) -> Logbook {
+  var book = Logbook { course: @course }
+  for i, (piece, plot) in @loads {
+    book.load(piece, plot)
+    if i < @months_gone { book.send_cart() }
+  }
+
+  book
+}
+
+pub fn Sketch.plan(self) -> Plan {
+  var plan = Plan()
+  for (piece, plot, month) in @late { plan.add(Stake { piece, plot, month }) }
+  for (piece, plot, month) in @early { plan.add(Stake { piece, plot, month }) }
+  plan
 }

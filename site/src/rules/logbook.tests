@@ -1,6 +1,6 @@
 import json
 import ./customs { Custom }
-import ./games { play }
+import ./games { drawn_game, play, with_loads }
 import ./village { Fate }
 
 test "a load can be moved to another plot, or taken off" {
@@ -15,19 +15,14 @@ test "a load can be moved to another plot, or taken off" {
 }
 
 test "two plots are swapped on a full cart, and its third load stays as it is" {
-  var book = play([[(:cross, 1)]])
-  for (piece, plot) in [(Piece.rangels, 31), (:grindstone, 6), (:drum, 26)] {
-    book.load(piece, plot)
-  }
-
+  var book = with_loads(play([[(:cross, 1)]]), [(:rangels, 31), (:grindstone, 6), (:drum, 26)])
   book.swap_plots(31, 6)
   expect book.village().cargo().map(piece => book.village().fate(piece))
     == [Fate.on_cart(6), :on_cart(31), :on_cart(26)]
 }
 
 test "taking back a month puts its load back on the cart" {
-  var book = play([[(:cross, 0)]])
-  book.load(:hives, 1)
+  var book = with_loads(play([[(:cross, 0)]]), [(:hives, 1)])
   book.take_back()
   expect book.village().month == 0 and book.village().cargo() == [Piece.cross]
   book.take_back()
@@ -35,7 +30,7 @@ test "taking back a month puts its load back on the cart" {
 }
 
 test "any logbook at all ends with every custom decided" (trips: [List<Load>; 12], course: Course) {
-  history = Logbook { course, trips: trips.map(trip => trip) }.history()
+  history = drawn_game(course, trips).history()
   expect history.size == 11
   for custom in Custom.all {
     standings = history.map(village => customs.standing(village, custom))
@@ -50,7 +45,7 @@ test "any logbook at all ends with every custom decided" (trips: [List<Load>; 12
 }
 
 test "in any game, a lapsed custom keeps its reason" (trips: [List<Load>; 10], course: Course) {
-  history = Logbook { course, trips: trips.map(trip => trip) }.history()
+  history = drawn_game(course, trips).history()
   for custom in Custom.all {
     lapses =
       history.map(village => customs.standing(village, custom)).filter(it => it is :lapsed(_))

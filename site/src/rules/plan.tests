@@ -1,14 +1,4 @@
-import ./games { play }
-
-// The stakes get their months in this order.
-pub fn plan_of(stakes: List<(Piece, Plot, Month)>) -> Plan {
-  var plan = Plan()
-  for (piece, plot, month) in stakes { plan.add(Stake { piece, plot, month }) }
-  plan
-}
-
-// The plan that the ticket's first case makes, which keeps Seed Blessing.
-pub fn seed_plan() -> Plan { plan_of([(:crib, 0, 1), (:cross, 1, 0), (:rangels, 6, 2)]) }
+import ./games { plan_of, play, seed_plan, with_loads }
 
 test "a new plot keeps a stake's month and turn" {
   var plan = seed_plan()
@@ -48,8 +38,7 @@ test "removing a stake leaves the others, and a piece with none has nothing to c
 }
 
 test "a stake sleeps while its piece is on the cart, moved, buried or gone on foot" {
-  var book = play([])
-  book.load(:cross, 31)
+  var book = with_loads(play([]), [(:cross, 31)])
   expect seed_plan().awake(book.village()).map(it => it.piece) == [Piece.crib, :rangels]
   book.unload(:cross)
   expect seed_plan().awake(book.village()) == seed_plan().stakes

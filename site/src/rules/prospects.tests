@@ -1,20 +1,18 @@
-import ./games { best_game, mixed_game, play, touch }
+import ./games { best_game, mixed_game, plan_of, play, seed_plan, touch, with_loads }
 import ./land { Point }
 import ./lava { Lava, Lobe }
-import ./plan { plan_of, seed_plan }
 
 fn good_plots(village: Village, piece: Piece, stakes: [Stake] = []) -> List<Plot> {
   land.plots().filter(plot => not helped(village, piece, plot, stakes: stakes).is_empty())
 }
 
 test "a plot is good if it touches all of a custom that has a plot, even on the cart" {
-  var book = play([[(:bravos, 6)]])
+  book = play([[(:bravos, 6)]])
   expect good_plots(book.village(), :jacaranda) == [0, 1, 5, 7, 11, 12]
-  book.load(:drum, 7)
-  expect good_plots(book.village(), :jacaranda) == [1, 12]
-  book.load(:drum, 8)
-  expect good_plots(book.village(), :jacaranda).is_empty()
-  expect good_plots(book.village(), :cross).is_empty()
+  expect good_plots(with_loads(book, [(:drum, 7)]).village(), :jacaranda) == [1, 12]
+  apart = with_loads(book, [(:drum, 8)]).village()
+  expect good_plots(apart, :jacaranda).is_empty()
+  expect good_plots(apart, :cross).is_empty()
 }
 
 test "no plot is good for a custom that's already lost" {
@@ -33,11 +31,8 @@ test "a blend is hinted at only while it's possible" {
 }
 
 test "a piece on the cart is hinted at by the others' plots, and not by its own" {
-  var book = play([])
-  book.load(:drum, 0)
-  expect good_plots(book.village(), :drum).is_empty()
-  book.load(:bravos, 4)
-  expect good_plots(book.village(), :drum) == [3, 9, 10]
+  expect good_plots(with_loads(play([]), [(:drum, 0)]).village(), :drum).is_empty()
+  expect good_plots(with_loads(play([]), [(:drum, 0), (:bravos, 4)]).village(), :drum) == [3, 9, 10]
 }
 
 test "a blend isn't hinted at once one of its customs is kept" {
@@ -70,12 +65,11 @@ test "a blend isn't possible once its family has no free plot beside it" {
 }
 
 test "a stake counts as placed, unless its plot is taken" {
-  var book = play([])
+  book = play([])
   stakes = plan_of([(:crib, 0, 1), (:cross, 1, 0)]).stakes
   expect good_plots(book.village(), :rangels, stakes: stakes) == [6]
   expect good_plots(book.village(), :rangels).is_empty()
-  book.load(:drum, 1)
-  expect good_plots(book.village(), :rangels, stakes: stakes) == [5, 6]
+  expect good_plots(with_loads(book, [(:drum, 1)]).village(), :rangels, stakes: stakes) == [5, 6]
 }
 
 test "a staked piece is hinted at by the others' plots, and may give up its own" {

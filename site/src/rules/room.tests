@@ -1,6 +1,6 @@
-import ./games { best_game, play }
+import ./games { best_game, drawn_game, play, with_loads }
 import ./lava { Course }
-import ./logbook { Load, Logbook }
+import ./logbook { Load }
 
 fn without_room(village: Village) -> List<Custom> {
   Custom.all.filter(custom => has_no_room(village, custom))
@@ -38,9 +38,7 @@ test "with no piece moved, a custom has room until no three free plots touch" {
 }
 
 test "a piece that's only loaded neither takes room nor is tied to its plot" {
-  var book = play([[(:drum, 0)]])
-  book.load(:hives, 6)
-  book.load(:jacaranda, 31)
+  book = with_loads(play([[(:drum, 0)]]), [(:hives, 6), (:jacaranda, 31)])
   expect without_room(book.village()).is_empty()
 }
 
@@ -63,7 +61,7 @@ test "in any game, a custom has no room just when a search of the free plots fin
   trips: [[Load; 4]; 10],
   course: Course,
 ) {
-  book = Logbook { course, trips: trips.map(trip => trip.map(load => load)) }
+  book = drawn_game(course, trips.map(trip => trip.map(load => load)))
   for village in book.history() {
     free = land.plots().filter(plot => village.holder(plot) is none)
     for custom in Custom.all {

@@ -1,7 +1,6 @@
-import ./forecast { Failure, Sketch }
-import ./games { play }
+import ./forecast { Failure }
+import ./games { Sketch, plan_of, play, seed_plan, with_loads }
 import ./lava { Course }
-import ./plan { plan_of, seed_plan }
 import ./customs
 
 const march = 0
@@ -71,8 +70,7 @@ test "a stake's own month is judged with the turn that it has" {
 }
 
 test "only a piece at home is staked, and only on a plot with no holder and no waking stake" {
-  var book = play([[(:bell, 9)]])
-  book.load(:drum, 8)
+  book = with_loads(play([[(:bell, 9)]]), [(:drum, 8)])
   var plan = seed_plan()
   (piece, plot) =
     each((Piece.bell, 20), (:drum, 20), (:hives, 9), (:crib, 8), (:hives, 0), (:crib, 1))
@@ -81,8 +79,7 @@ test "only a piece at home is staked, and only on a plot with no holder and no w
 }
 
 test "a stake on a sleeping stake's plot removes it, and a stake that moves keeps its month" {
-  var book = play([])
-  book.load(:cross, 31)
+  book = with_loads(play([]), [(:cross, 31)])
   var plan = seed_plan()
   piece = each(Piece.drum, :crib)
   place(edit plan, book.village(), piece, 1)

@@ -1,13 +1,5 @@
-import ./forecast { Failure, Forecast, Sketch }
-import ./games { play }
-import ./plan { plan_of, seed_plan }
-
-// Loads the cart of a game, and doesn't send it.
-pub fn with_loads(take book: Logbook, loads: List<(Piece, Plot)>) -> Logbook {
-  for (piece, plot) in loads { book.load(piece, plot) }
-  expect book.cart.size == loads.size
-  book
-}
+import ./forecast { Failure, Forecast }
+import ./games { Sketch, plan_of, play, seed_plan, with_loads }
 
 fn march(loads: List<(Piece, Plot)>) -> Logbook { with_loads(play([]), loads) }
 

@@ -1,8 +1,9 @@
+import ../rules/games { drawn_game }
 import ../rules/lava { Course }
-import ../rules/logbook { Load, Logbook }
+import ../rules/logbook { Load }
 
 test "any chronicle tells each fate exactly once" (trips: [List<Load>; 10], course: Course) {
-  history = Logbook { course, trips: trips.map(trip => trip) }.history()
+  history = drawn_game(course, trips).history()
   news = entries(history).map(entry => entry.events)
   for piece in Piece.all {
     (month, telling) = match history[10].fate(piece) {

@@ -1,13 +1,12 @@
 import ../rules/customs { Custom }
-import ../rules/games { best_game, play }
+import ../rules/games { best_game, play, with_loads }
 import ../rules/land { Plot }
 import ../rules/lava { Course }
 import ../rules/logbook { Load, Logbook }
 import ../rules/room
 
 test "a piece is said to be where its fate has put it" {
-  var book = play([])
-  book.load(:bell, 23)
+  book = with_loads(play([]), [(:bell, 23)])
   expect whereabouts(book.village(), :bell) == "On the cart, bound for 3 Ox Lane."
   expect whereabouts(play([], months: 10).village(), :loom) == "Left standing in the old village."
 }
@@ -26,16 +25,9 @@ test "the last warning names who must walk, and buries nothing that will be left
       + "Bride's Blue and Radio Night will lapse."
 }
 
-// The village with these loads on its cart.
-fn loading(take book: Logbook, loads: List<(Piece, Plot)>) -> Village {
-  for (piece, plot) in loads { book.load(piece, plot) }
-  expect book.cart.size == loads.size
-  book.village()
-}
-
 test "customs are said to be left no room in the month that does it, and not again" {
   march: List<(Piece, Plot)> = [(:bravos, 0), (:hives, 6)]
-  expect warning(loading(play([]), march))
+  expect warning(with_loads(play([]), march).village())
     == "This leaves no room for Purple Waltz, Anvil Salute and Saint's Walk."
   expect warning(play([march]).village())
     == "The lava will bury the corn crib and the stone cross. Seed Blessing will lapse."
@@ -44,12 +36,14 @@ test "customs are said to be left no room in the month that does it, and not aga
 test "the warning about room comes last, and follows the plot" {
   book = play([[(:drum, 0)]])
   april = "The lava will bury the corn crib and the stone cross. Seed Blessing will lapse."
-  expect warning(loading(book, [(:hives, 6)])) == "{april} This leaves no room for Purple Waltz."
-  expect warning(loading(book, [(:hives, 7)])) == april
+  expect warning(with_loads(book, [(:hives, 6)]).village())
+    == "{april} This leaves no room for Purple Waltz."
+  expect warning(with_loads(book, [(:hives, 7)]).village()) == april
 }
 
 test "a custom that will lapse isn't also said to have no room" {
-  expect warning(loading(play([]), [(:bravos, 0), (:drum, 4)])) == "Purple Waltz will lapse."
+  expect warning(with_loads(play([]), [(:bravos, 0), (:drum, 4)]).village())
+    == "Purple Waltz will lapse."
 }
 
 test "a custom that's lost as it merges is a cost, but its partner that had lapsed isn't" {
@@ -63,7 +57,7 @@ test "a custom that's lost as it merges is a cost, but its partner that had laps
 
 test "two customs that are lost and merge in one month share a sentence" {
   book = play([[(:bravos, 0), (:long_table, 1)]], months: 3)
-  expect warning(loading(book, [(:drum, 4)])).ends_with(
+  expect warning(with_loads(book, [(:drum, 4)]).village()).ends_with(
     "will lapse. Souls' Supper and Purple Waltz will be lost, and live on only by merging."
   )
 }
@@ -75,7 +69,7 @@ test "the last cart names what it leaves standing, and not what it carries" {
       + "The Galváns and the Tapia sisters will have to walk. "
       + "The anvil, the radio, the loom and the dye vat will be left standing. "
       + "Bride's Blue and Radio Night will lapse."
-  expect warning(loading(book, [(:radio, 1), (:dye_vat, 2)]))
+  expect warning(with_loads(book, [(:radio, 1), (:dye_vat, 2)]).village())
     .contains(" walk. The anvil and the loom will be left standing. ")
 }
 

@@ -1,6 +1,6 @@
-import ../rules/games { best_game, mixed_game, play }
+import ../rules/games { best_game, drawn_game, mixed_game, play }
 import ../rules/lava { Course }
-import ../rules/logbook { Load, Logbook }
+import ../rules/logbook { Load }
 import ../rules/pieces { Family }
 
 fn speech(village: Village, title: Str) -> List<Text> {
@@ -74,7 +74,7 @@ test "in any tour, a lapse's stop shows just the pieces that the guide blames" (
   trips: [List<Load>; 10],
   course: Course,
 ) {
-  village = Logbook { course, trips: trips.map(trip => trip) }.village()
+  village = drawn_game(course, trips).village()
   for sight in stops(village).filter(it => it.topic == "A custom lapsed") {
     blame = sight.speech[0].cut_text("” But ").1 else panic("nothing is blamed")
     expect sight.pieces.sorted_by(it => Int(it))
@@ -134,7 +134,7 @@ test "the guide goes to the nearest sight next" {
 }
 
 test "any tour tells of each custom exactly once" (trips: [List<Load>; 10], course: Course) {
-  titles = stops(Logbook { course, trips: trips.map(trip => trip) }.village()).map(it => it.title)
+  titles = stops(drawn_game(course, trips).village()).map(it => it.title)
   for custom in Custom.all {
     expect titles.count(
       it => it == lore.of(custom).title or it == lore.of_blend(custom.blend).title

@@ -1,7 +1,6 @@
 import test_tabs { BrowserTab, css, role, wait }
 import ../player { open_game, stakes }
-import ../rules/games { play }
-import ../rules/plan { seed_plan }
+import ../rules/games { play, seed_plan }
 import ../screen { fills_frame, is_in_view, point_at_middle }
 
 with test_tabs

@@ -1,10 +1,9 @@
 import json
 import test_tabs { BrowserTab, css, role }
 import ../player { flip_switch, load, open_game, stakes, text }
-import ../rules/forecast { best_plan }
-import ../rules/games { play }
+import ../rules/games { best_plan, play, seed_plan, with_loads }
 import ../rules/logbook { Logbook }
-import ../rules/plan { Plan, seed_plan }
+import ../rules/plan { Plan }
 
 with test_tabs
 
@@ -61,8 +60,7 @@ test "each month lists its stakes in turn, the weight that's carried, and what's
 }
 
 test "what's on the cart counts toward this month, in place of its stake" {
-  var book = play([])
-  book.load(:cross, 31)
+  book = with_loads(play([]), [(:cross, 31)])
   tab = open_sheet(book: book, plan: seed_plan())
   expect text(tab, ".month:first-of-type :is(.carried, .turn, p)")
     == "carries 2 of 4 | Already on the cart: the stone cross."

@@ -1,7 +1,6 @@
 import test_tabs { BrowserTab, css, wait }
 import ../player { flip_switch, open_game, text }
-import ../rules/games { play }
-import ../rules/trade { with_loads }
+import ../rules/games { play, with_loads }
 
 with test_tabs
 

@@ -1,7 +1,6 @@
 import test_tabs { css, open_tab }
 import ../player { flip_switch, load, open_game, stakes, text }
-import ../rules/games { play }
-import ../rules/plan { seed_plan }
+import ../rules/games { play, seed_plan, with_loads }
 
 with test_tabs
 
@@ -63,9 +62,7 @@ test "a stake whose month has passed can be given one that's left, or be removed
 }
 
 test "a stake whose plot is taken says so, and a sleeping one isn't on its card" {
-  var book = play([])
-  book.load(:drum, 1)
-  book.load(:crib, 9)
+  book = with_loads(play([]), [(:drum, 1), (:crib, 9)])
   tab = open_game(book: book, plan: seed_plan())
   tab.click("The corn crib")
   expect tab.count(css(".stake")) == 0

@@ -1,7 +1,6 @@
 import test_tabs { BrowserTab, css, wait }
 import ../player { color, flip_switch, load, open_game }
-import ../rules/games { play }
-import ../rules/plan { plan_of, seed_plan }
+import ../rules/games { plan_of, play, seed_plan, with_loads }
 
 with test_tabs
 
@@ -107,8 +106,7 @@ test "while planning, each piece at home that has no stake is marked" {
 }
 
 test "a piece that's loaded or settled isn't marked as having no stake, nor one whose stake fails" {
-  var book = play([[(:drum, 9)]])
-  book.load(:hives, 10)
+  book = with_loads(play([[(:drum, 9)]]), [(:hives, 10)])
   tab = open_game(book: book, plan: seed_plan())
   flip_switch(tab)
   expect tab.count(css(".target[aria-description$='No stake']")) == 20
