@@ -1,6 +1,6 @@
 // Steps that the page tests share.
 import json
-import test_tabs { BrowserTab, TestColor, css, open_blank_tab, role, wait }
+import test_tabs { BrowserTab, css, open_blank_tab, role }
 import ./rules/logbook { Logbook }
 import ./rules/plan { Plan }
 
@@ -35,9 +35,9 @@ pub fn load(tab: BrowserTab, piece: Str, address: Str) {
 pub fn flip_switch(tab: BrowserTab) { tab.click(role(:switch, "Plan")) }
 
 // Finds a plot, whatever is on it.
-pub fn click_plot(tab: BrowserTab, address: Str) {
-  tab.click(css(".target[aria-label^='{address}']"))
-}
+pub fn plot_at(address: Str) -> Text { css(".target[aria-label^='{address}']") }
+
+pub fn click_plot(tab: BrowserTab, address: Str) { tab.click(plot_at(address)) }
 
 // What the map says of each plot that has a stake.
 pub fn stakes(tab: BrowserTab) -> List<Text> { labels(tab, ".target[aria-label*=staked]") }
@@ -54,13 +54,6 @@ pub fn labels(tab: BrowserTab, selector: Str) -> List<Text> {
     tab.attribute(css(":nth-child({i + 1} of {selector})"), "aria-label")
       else panic("it has a label")
   })
-}
-
-// The color of the land at a point of the map, in paces.
-pub fn color(tab: BrowserTab, x: Int, y: Int) -> TestColor {
-  wait(300ms)
-  scale = tab.bounding_box(css("#land")).width / 1200.0
-  tab.color_at(css("#land"), F64(x) * scale, F64(y) * scale)
 }
 
 pub fn text(tab: BrowserTab, selector: Str) -> Text { tab.texts(css(selector)).join(" | ") }

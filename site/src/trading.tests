@@ -1,11 +1,12 @@
 import json
 import test_tabs { BrowserTab, css, open_tab, role, wait }
 import ./player {
-  click_plot, color, flip_switch, labels, load, open_game, seed_stakes, stakes, text,
+  click_plot, flip_switch, labels, load, open_game, plot_at, seed_stakes, stakes, text,
 }
 import ./rules/games { plan_of, play, seed_plan, with_loads }
 import ./rules/logbook { Logbook }
 import ./rules/pieces { Piece }
+import ./screen { Pixel, aim, aim_and_tap, middle, rgb }
 
 with test_tabs
 
@@ -284,10 +285,7 @@ fn marked(tab: BrowserTab) -> List<Text> {
 }
 
 // This looks at the right side of the ring round the plot at x, y.
-fn is_ringed(tab: BrowserTab, x: Int, y: Int) -> Bool {
-  found = color(tab, x + 35, y - 4)
-  (found.r, found.g, found.b) == (0xff, 0xd2, 0x3a)
-}
+fn is_ringed(tab: BrowserTab, x: Int, y: Int) -> Bool { rgb(tab, x + 35, y - 4) == 0xffd23a }
 
 test "while choosing, the map marks just the plots to trade with, and has no stars" {
   set_time_limit(120s)
@@ -375,18 +373,14 @@ test "a double click trades, or calls a trade off, and only a separate click the
 
 // Presses where a plot is now, once or twice, whatever the first press brings under the pointer.
 fn press_plot(tab: BrowserTab, address: Str, times: Int, is_touch: Bool) {
-  frame = css(".frame")
-  (box, origin) =
-    (tab.bounding_box(css(".target[aria-label^='{address}']")), tab.bounding_box(frame))
-  (x, y) = (box.x + box.width / 2.0 - origin.x, box.y + box.height / 2.0 - origin.y)
+  (frame, at) = (css(".frame"), middle(tab, plot_at(address)))
   if is_touch {
     for i in 0..times {
-      tab.finger_down(frame, x + 5.0 * F64(i), y)
-      tab.finger_up()
+      aim_and_tap(tab, frame, at: Pixel { ..at, x: at.x + 5.0 * F64(i) })
       wait(150ms)
     }
   } else if times == 2 {
-    tab.point_at(frame, x, y)
+    aim(tab, frame, at: at)
     tab.double_click(frame)
   } else {
     click_plot(tab, address)

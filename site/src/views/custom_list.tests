@@ -1,6 +1,7 @@
 import test_tabs { css, wait }
-import ../player { color, load, open_game, text }
+import ../player { load, open_game, text }
 import ../rules/games { mixed_game, play }
+import ../screen { color, rgb }
 
 with test_tabs
 
@@ -15,7 +16,7 @@ test "a custom is parted, promised by the cart, and then kept" {
   expect tab.is_visible("Helps Purple Waltz")
 
   // The star on that plot is the waltz's purple, and the next plot has none.
-  expect color(tab, 877, 273).b == 0xcc and color(tab, 877, 273).r == 0x8a
+  expect rgb(tab, 877, 273) == 0x8a62cc
   expect color(tab, 955, 273).r > 200
 
   tab.click("3 High Street")

@@ -1,9 +1,10 @@
 import json
 import test_tabs { css, open_tab, wait }
-import ../player { color, load, open_game, text }
+import ../player { load, open_game, text }
 import ../rules/games { best_game, mixed_game, play }
 import ../rules/land { Plot }
 import ../rules/pieces { Piece }
+import ../screen { color, rgb }
 
 with test_tabs
 
@@ -79,8 +80,8 @@ test "the picture arrives at the stop, even after a change of mind on the way" {
   wait(500ms)
   tab.click("The first load")
   wait(2s)
-  bronze = color(tab, 594, 341)
-  expect (bronze.r, bronze.g, bronze.b) == (0xd9, 0xa3, 0x34)
+  bronze = 0xd9a334
+  expect rgb(tab, 594, 341) == bronze
   tab.click("Back")
   expect text(tab, ".speech h2") == "At the bridge"
 }

@@ -1,7 +1,7 @@
 import test_tabs { BrowserTab, css, role, wait }
 import ../player { open_game, stakes }
 import ../rules/games { play, seed_plan }
-import ../screen { fills_frame, is_in_view, point_at_middle }
+import ../screen { aim, fills_frame, is_in_view }
 
 with test_tabs
 
@@ -60,7 +60,7 @@ test "a phone that's planning is shown the plots for any piece, and then the old
   for address in ["1 High Street", "6 Low Street"] {
     expect is_in_view(tab, "The oven") and not is_in_view(tab, address)
     tab.tap("The oven")
-    point_at_middle(tab, address)
+    aim(tab, address)
     tab.tap(address)
   }
 

@@ -1,18 +1,10 @@
 import json
 import test_tabs { BrowserTab, css, wait }
-import ../player { color, open_game, text }
+import ../player { open_game, text }
 import ../rules/games { play }
+import ../screen { aim_and_click, color, on_map }
 
 with test_tabs
-
-// Clicks a point of the map, in paces, which has to be on `target`.
-fn click_at(tab: BrowserTab, target: Str, x: F64, y: F64) {
-  (map, box) = (tab.bounding_box(css("#land")), tab.bounding_box(target))
-  scale = map.width / 1200.0
-  tab.point_at(target, map.x + x * scale - box.x, map.y + y * scale - box.y)
-  tab.pointer_down()
-  tab.pointer_up()
-}
 
 test "a very small map looks the same after a reload, and a click chooses what's drawn there" {
   set_time_limit(120s)
@@ -27,10 +19,10 @@ test "a very small map looks the same after a reload, and a click chooses what's
   tab.reload()
   expect points.map(((x, y)) => color(tab, x, y)) == before
 
-  click_at(tab, "The blue door", 488.0, 552.0)
+  aim_and_click(tab, "The blue door", at: on_map(tab, 488, 552))
   expect text(tab, ".about h2") == "The blue door"
-  click_at(tab, "The jacaranda", 180.0, 628.0)
-  click_at(tab, "1 High Street", 799.0, 273.0)
+  aim_and_click(tab, "The jacaranda", at: on_map(tab, 180, 628))
+  aim_and_click(tab, "1 High Street", at: on_map(tab, 799, 273))
   expect tab.is_visible("1 High Street: the jacaranda")
 }
 

@@ -1,6 +1,7 @@
 import test_tabs { BrowserTab, css, wait }
 import ../player { flip_switch, open_game, text }
 import ../rules/games { play, with_loads }
+import ../screen { aim_and_tap }
 
 with test_tabs
 
@@ -78,9 +79,7 @@ test "a piece that's under the reason can still be tapped" {
   tab.tap("The oven")
   scroll_to(tab, 342, "The bench", 0.0)
   wait(300ms)
-  bench = tab.bounding_box("The bench")
-  expect tab.bounding_box(css(".note")).overlaps(bench)
-  tab.finger_down("The bench", bench.width / 2.0, bench.height / 2.0)
-  tab.finger_up()
+  expect tab.bounding_box(css(".note")).overlaps(tab.bounding_box("The bench"))
+  aim_and_tap(tab, "The bench")
   expect text(tab, ".about h2") == "The bench"
 }

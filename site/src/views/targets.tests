@@ -1,7 +1,7 @@
 import test_tabs { role, wait }
 import ../player { open_game }
 import ../rules/games { play }
-import ../screen { point_at_middle }
+import ../screen { aim, aim_and_click }
 
 with test_tabs
 
@@ -11,9 +11,7 @@ test "the plot under a star's tooltip can be chosen" {
   tab.hover("1 Pine Lane")
   wait(1s)
   expect tab.bounding_box(role(:tooltip)).overlaps(tab.bounding_box("1 Spring Street"))
-  point_at_middle(tab, "1 Spring Street")
-  tab.pointer_down()
-  tab.pointer_up()
+  aim_and_click(tab, "1 Spring Street")
   expect tab.is_visible("1 Spring Street: the big drum")
 }
 
@@ -33,7 +31,7 @@ test "no tooltip keeps the pointer from any plot, in a window of any width" {
       if not boxes[i].overlaps(tip) { continue }
       tab.hover(star)
       wait(1s)
-      point_at_middle(tab, plot)
+      aim(tab, plot)
       covered += 1
     }
   }

@@ -1,6 +1,7 @@
 import test_tabs { BrowserTab, css, wait }
-import ../player { color, flip_switch, load, open_game }
+import ../player { flip_switch, load, open_game }
 import ../rules/games { plan_of, play, seed_plan, with_loads }
+import ../screen { color, rgb }
 
 with test_tabs
 
@@ -11,11 +12,6 @@ fn has_hut(tab: BrowserTab, x: Int, y: Int) -> Bool { rgb(tab, x - 9, y - 14) ==
 
 // Both the crust and its glowing cracks have less blue than any ground has.
 fn has_lava(tab: BrowserTab, x: Int, y: Int) -> Bool { color(tab, x, y).b < 75 }
-
-fn rgb(tab: BrowserTab, x: Int, y: Int) -> Int {
-  found = color(tab, x, y)
-  found.r * 65536 + found.g * 256 + found.b
-}
 
 test "the bell is drawn where its fate has put it, and nowhere else" {
   tab = open_game(book: play([], months: 3))
