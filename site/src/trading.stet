@@ -21,23 +21,20 @@ pub live open_plots: List<Plot> = if hand.trader is some(piece) {
 
 pub fn begin_or_call_off(piece: Piece) {
   if hand.is_trading { return hand.hear(:trade_called_off) }
-  if planning.is_on and trade.is_load(game.village, piece) {
-    return toasts.show(remarks.obstacle(:planning))
+  match trade.own_obstacle(game.village, planning.current, piece, planning.is_on) {
+    some(obstacle) => toasts.show(remarks.obstacle(obstacle))
+    none => hand.hear(:trade_begun)
   }
-
-  hand.hear(:trade_begun)
 }
 
 pub fn choose_plot(piece: Piece, plot: Plot) {
   other = trade.partner(game.village, planning.current, piece, plot)
     else return hand.hear(:trade_called_off)
-  if trade.obstacle(game.village, planning.current, piece, other, planning.is_on)
-      is some(obstacle) {
-    return toasts.show(remarks.obstacle(obstacle))
+  match trade.traded(game.book, planning.current, piece, other, is_planning: planning.is_on) {
+    :of_loads(book) => game.rewrite(book)
+    :of_stakes(plan) => planning.rewrite(plan)
+    :refused(obstacle) => return toasts.show(remarks.obstacle(obstacle))
   }
 
   hand.hear(:trade_chosen)
-  (book, plan) =
-    trade.traded(game.book, planning.current, piece, other, is_planning: planning.is_on)
-  if trade.is_load(game.village, piece) { game.rewrite(book) } else { planning.rewrite(plan) }
 }

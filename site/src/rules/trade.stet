@@ -9,6 +9,9 @@ part proofs/trade
 
 pub type Obstacle = not_bound(Piece) | stake_and_load | planning
 
+// A trade gives a new game or a new plan, and never both.
+pub type Trade = of_loads(Logbook) | of_stakes(Plan) | refused(Obstacle)
+
 // The plot that a piece is bound for, on the cart or by a stake that's awake.
 pub fn destination(today: Village, plan: Plan, piece: Piece) -> Plot? {
   claim every plot: Plot {
@@ -28,6 +31,11 @@ pub fn destination(today: Village, plan: Plan, piece: Piece) -> Plot? {
 // Whom a piece would trade with by choosing a plot, unless that's its own or is empty. Where a plot
 // is both staked and taken, a stake meets the stake, and a load meets the holder.
 pub fn partner(today: Village, plan: Plan, piece: Piece, plot: Plot) -> Piece? {
+  // A partner that isn't bound for the plot has been moved there already.
+  claim if result is some(other) {
+    destination(today, plan, other) == plot or today.fate(other) is :moved(_, _)
+  }
+
   if destination(today, plan, piece) == plot { return none }
   staked = plan.awake(today).first_where(stake => stake.plot == plot)?.piece
   holder = today.holder(plot)
@@ -63,7 +71,12 @@ pub fn obstacle(
   if is_load(today, one) and is_planning { :planning } else { none }
 }
 
-pub fn is_load(today: Village, piece: Piece) -> Bool { today.fate(piece) is :on_cart(_) }
+// Why a piece can't trade with any other. That's all that could stop it from trading with itself.
+pub fn own_obstacle(today: Village, plan: Plan, piece: Piece, is_planning: Bool) -> Obstacle? {
+  obstacle(today, plan, piece, piece, is_planning)
+}
+
+fn is_load(today: Village, piece: Piece) -> Bool { today.fate(piece) is :on_cart(_) }
 
 // The plots that a piece can trade with.
 pub fn open_plots(today: Village, plan: Plan, piece: Piece, is_planning: Bool) -> List<Plot> {
@@ -73,58 +86,69 @@ pub fn open_plots(today: Village, plan: Plan, piece: Piece, is_planning: Bool) -
   })
 }
 
-// The game and the plan once each of two pieces has the other's plot. An obstacle leaves them be.
+// The game, or else the plan, once each of two pieces has the other's plot.
 pub fn traded(
-  take book: Logbook,
-  take plan: Plan,
+  book: Logbook,
+  plan: Plan,
   one: Piece,
   other: Piece,
   is_planning: Bool = false,
-) -> (Logbook, Plan) {
-  spec before = (old book).village()
+) -> Trade {
+  spec before = book.village()
   claim never panics
   claim terminates
 
-  // It's made whole, or not at all.
-  claim if obstacle(before, old plan, one, other, is_planning) is none {
-    destination(result.0.village(), result.1, one) == destination(before, old plan, other)
-      and destination(result.0.village(), result.1, other) == destination(before, old plan, one)
-  } else {
-    result.0 == old book and result.1 == old plan
-  }
-
-  claim result.0.course == old book.course and result.0.trips == old book.trips
-  claim moves_only_their_loads(before, result.0.village(), one, other)
-  claim moves_only_their_stakes(old plan, result.1, one, other)
+  // It's refused just when there's an obstacle.
+  claim obstacle(before, plan, one, other, is_planning)
+    == if result is :refused(reason) { some(reason) } else { none }
 
   // Planning changes nothing real. Only two loads can change the game, and only with Plan off.
-  claim result.0 == old book
-    or (not is_planning and before.fate(one) is :on_cart(_) and before.fate(other) is :on_cart(_))
+  claim if result is :of_loads(_) {
+    not is_planning and before.fate(one) is :on_cart(_) and before.fate(other) is :on_cart(_)
+  }
+
+  claim if result is :of_loads(new_book) {
+    destination(new_book.village(), plan, one) == destination(before, plan, other)
+      and destination(new_book.village(), plan, other) == destination(before, plan, one)
+      and moves_only_their_loads(before, new_book.village(), one, other)
+      and new_book.course == book.course
+      and new_book.trips == book.trips
+  }
 
   // Only two stakes can change the plan.
-  claim result.1 == old plan or (before.fate(one) == :at_home and before.fate(other) == :at_home)
+  claim if result is :of_stakes(_) {
+    before.fate(one) == :at_home and before.fate(other) == :at_home
+  }
+
+  claim if result is :of_stakes(new_plan) {
+    destination(before, new_plan, one) == destination(before, plan, other)
+      and destination(before, new_plan, other) == destination(before, plan, one)
+      and moves_only_their_stakes(plan, new_plan, one, other)
+  }
 
   // This is for the proof that a second trade undoes the first.
-  claim if obstacle(before, old plan, one, other, is_planning) is none
-      and destination(before, old plan, one) is some(here)
-      and destination(before, old plan, other) is some(there) {
-    is_swap(before, old plan, result.0.village(), result.1, one, here, there)
+  claim if destination(before, plan, one) is some(here)
+      and destination(before, plan, other) is some(there) {
+    match result {
+      :of_loads(new_book) => swaps_loads(before, new_book.village(), here, there)
+      :of_stakes(new_plan) => swaps_stakes(plan, new_plan, here, there)
+      :refused(_) => true
+    }
   }
 
   today = book.village()
-  if obstacle(today, plan, one, other, is_planning) is not none { return (book, plan) }
+  if obstacle(today, plan, one, other, is_planning) is some(reason) { return :refused(reason) }
   here = destination(today, plan, one) else panic("a piece that's not bound is an obstacle")
   there = destination(today, plan, other) else panic("a piece that's not bound is an obstacle")
   if is_load(today, one) {
-    book.swap_plots(here, there)
-    prove is_swap(today, old plan, book.village(), plan, one, here, there)
+    var new_book = copy book
+    new_book.swap_plots(here, there)
+    :of_loads(new_book)
   } else {
-    plan.swap_plots(here, there)
-    prove is_swap(today, old plan, book.village(), plan, one, here, there)
+    var new_plan = copy plan
+    new_plan.swap_plots(here, there)
+    :of_stakes(new_plan)
   }
-
-  proof a_swap_is_a_trade(today, old plan, book.village(), plan, one, other, here, there)
-  (book, plan)
 }
 
 // The cart carries what it carried, and no third piece's fate changes.
@@ -166,7 +190,11 @@ pub proof fn no_stake_sways_a_load(
   }
 
   claim every other: Piece {
-    traded(book, plan, one, other).0.village() == traded(book, any_plan, one, other).0.village()
+    match (traded(book, plan, one, other), traded(book, any_plan, one, other)) {
+      (:of_loads(ours), :of_loads(theirs)) => ours.village() == theirs.village()
+      (:refused(_), :refused(_)) => true
+      else => false
+    }
   }
 }
 
@@ -182,20 +210,20 @@ pub proof fn trading_again_undoes_it(
 ) {
   require (first, second) == (one, other) or (first, second) == (other, one)
 
-  spec once = traded(book, plan, one, other, is_planning: is_planning)
-  spec twice = traded(once.0, once.1, first, second, is_planning: is_planning)
-  claim twice.0.village() == book.village() and twice.0.trips == book.trips and twice.1 == plan
+  claim match traded(book, plan, one, other, is_planning: is_planning) {
+    :of_loads(once) => traded(once, plan, first, second, is_planning: is_planning)
+        is :of_loads(twice)
+      and twice.village() == book.village()
+      and twice.trips == book.trips
+    :of_stakes(once) =>
+      traded(book, once, first, second, is_planning: is_planning) == :of_stakes(plan)
+    :refused(_) => traded(book, plan, first, second, is_planning: is_planning) is :refused(_)
+  }
 
-  if obstacle(book.village(), plan, one, other, is_planning) is none
-      and destination(book.village(), plan, one) is some(here)
-      and destination(book.village(), plan, other) is some(there) {
-    a_swap_is_a_trade(book.village(), plan, once.0.village(), once.1, one, other, here, there)
-    prove obstacle(once.0.village(), once.1, first, second, is_planning) is none
-    prove is_swap(once.0.village(), once.1, twice.0.village(), twice.1, one, here, there)
-    prove every piece: Piece { twice.0.village().fate(piece) == book.village().fate(piece) }
-    prove twice.0.village().lava == book.village().lava
-    village.same_fates(twice.0.village(), book.village())
-  } else {
-    prove obstacle(book.village(), plan, first, second, is_planning) is not none
+  if traded(book, plan, one, other, is_planning: is_planning) is :of_loads(once)
+      and traded(once, plan, first, second, is_planning: is_planning) is :of_loads(twice) {
+    prove every piece: Piece { twice.village().fate(piece) == book.village().fate(piece) }
+    prove twice.village().lava == book.village().lava
+    village.same_fates(twice.village(), book.village())
   }
 }

@@ -5,26 +5,27 @@ fn march(loads: List<(Piece, Plot)>) -> Logbook { with_loads(play([]), loads) }
 
 test "two stakes trade plots, and the one that had the later turn still fails" {
   before = plan_of([(:crib, 0, 1), (:rangels, 6, 2), (:cross, 1, 1)])
-  (book, plan) = traded(play([]), before, :crib, :cross, is_planning: each(true, false))
-  expect book == play([]) and plan == plan_of([(:crib, 1, 1), (:rangels, 6, 2), (:cross, 0, 1)])
-  expect Forecast(book.village(), plan).outcome_of(:cross)?.failure == Failure.cart_full
+  after = plan_of([(:crib, 1, 1), (:rangels, 6, 2), (:cross, 0, 1)])
+  expect traded(play([]), before, :crib, :cross, is_planning: each(true, false))
+    == :of_stakes(after)
+  expect Forecast(play([]).village(), after).outcome_of(:cross)?.failure == Failure.cart_full
 }
 
 test "two stakes trade even if one's plot is taken, and its holder stays" {
   book = march([(:drum, 1)])
   expect traded(book, seed_plan(), :crib, :cross)
-    == (book, plan_of([(:crib, 1, 1), (:cross, 0, 0), (:rangels, 6, 2)]))
+    == :of_stakes(plan_of([(:crib, 1, 1), (:cross, 0, 0), (:rangels, 6, 2)]))
 }
 
 test "two loads trade on a full cart, and leave the plan alone" {
   expect traded(march([(:cross, 1), (:rangels, 0)]), seed_plan(), :cross, :rangels)
-    == (march([(:cross, 0), (:rangels, 1)]), seed_plan())
+    == :of_loads(march([(:cross, 0), (:rangels, 1)]))
 }
 
 test "a stake doesn't trade with a load, wherever the load's own sleeping stake is" {
   book = march([(:cross, each(1, 31))])
-  expect traded(book, seed_plan(), :crib, :cross) == (book, seed_plan())
-  expect traded(book, seed_plan(), :cross, :crib) == (book, seed_plan())
+  expect traded(book, seed_plan(), :crib, :cross) == :refused(:stake_and_load)
+  expect traded(book, seed_plan(), :cross, :crib) == :refused(:stake_and_load)
 }
 
 test "each obstacle is named, and then nothing changes" {
@@ -39,7 +40,14 @@ test "each obstacle is named, and then nothing changes" {
     (Piece.drum, Piece.crib, false, Obstacle.stake_and_load),
   )
   expect obstacle(book.village(), seed_plan(), one, other, is_planning) == found
-  expect traded(book, seed_plan(), one, other, is_planning: is_planning) == (book, seed_plan())
+  expect traded(book, seed_plan(), one, other, is_planning: is_planning) == :refused(found)
+}
+
+test "with Plan on, a load can't begin a trade, and a stake can" {
+  today = march([(:drum, 31)]).village()
+  expect own_obstacle(today, seed_plan(), :drum, true) == :planning
+  expect own_obstacle(today, seed_plan(), :drum, false) is none
+  expect own_obstacle(today, seed_plan(), :crib, each(true, false)) is none
 }
 
 test "on a plot that's staked and taken, a stake meets the stake and a load meets the holder" {
@@ -64,6 +72,15 @@ fn plots_shown(book: Logbook, plan: Plan) -> List<Plot?> {
   plots
 }
 
+// The game and the plan after a trade that has to be made.
+fn after_trade(book: Logbook, plan: Plan, one: Piece, other: Piece) -> (Logbook, Plan) {
+  match traded(book, plan, one, other) {
+    :of_loads(new_book) => (new_book, plan)
+    :of_stakes(new_plan) => (book, new_plan)
+    :refused(_) => panic("the trade was refused")
+  }
+}
+
 test "each open plot trades just two pieces, and their old plot trades them back" (sketch: Sketch) {
   (book, plan) = (sketch.book(), sketch.plan())
   today = book.village()
@@ -71,7 +88,7 @@ test "each open plot trades just two pieces, and their old plot trades them back
     here = destination(today, plan, one) else panic("it's bound")
     for plot in open_plots(today, plan, one, false) {
       other = partner(today, plan, one, plot) else panic("the plot is open")
-      (new_book, new_plan) = traded(book, plan, one, other)
+      (new_book, new_plan) = after_trade(book, plan, one, other)
       var expected = plots_shown(book, plan)
       expected.swap(Int(one), Int(other))
       expect plots_shown(new_book, new_plan) == expected and expected[Int(one)] == plot
@@ -81,7 +98,7 @@ test "each open plot trades just two pieces, and their old plot trades them back
 
       expect partner(new_book.village(), new_plan, one, here) == other
       expect partner(new_book.village(), new_plan, other, plot) == one
-      expect traded(new_book, new_plan, other, one) == (book, plan)
+      expect after_trade(new_book, new_plan, other, one) == (book, plan)
     }
   }
 }

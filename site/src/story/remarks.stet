@@ -54,6 +54,7 @@ pub fn refusal(piece: Piece, reason: Refusal) -> Text {
 // Why a trade can't be made.
 pub fn obstacle(reason: Obstacle) -> Text {
   match reason {
+    // Only a bound piece has the button, and a partner that isn't bound has been moved already.
     :not_bound(piece) => refusal(piece, :already_settled)
     :stake_and_load => "A stake can't trade plots with what's on the cart."
     :planning => "Turn Plan off first. What's on the cart can't trade plots while you're planning."
