@@ -89,6 +89,8 @@ pub proof fn standing_lasts(earlier: Village, later: Village, custom: Custom) {
     standing(later, custom) is :lapsed(_) | :merged
   }
 
+  claim if can_merge(earlier, custom.blend) { can_merge(later, custom.blend) }
+
   // A loss is for good, and what has a plot stays on it.
   prove every it: Custom {
     if is_lost(earlier, it) { is_lost(later, it) }
@@ -137,12 +139,12 @@ spec fn is_together(village: Village, custom: Custom) -> Bool {
   }
 }
 
-spec fn is_kept(village: Village, custom: Custom) -> Bool {
+pub spec fn is_kept(village: Village, custom: Custom) -> Bool {
   is_together(village, custom)
     and every piece in custom.needs { village.fate(piece) is :moved(_, _) }
 }
 
-spec fn is_lapsed(village: Village, custom: Custom) -> Bool {
+pub spec fn is_lapsed(village: Village, custom: Custom) -> Bool {
   is_lost(village, custom) and not can_merge(village, custom.blend)
 }
 
@@ -154,7 +156,7 @@ pub spec fn is_lost(village: Village, custom: Custom) -> Bool {
 }
 
 // Both of its customs are lost, and its family and its thing are side by side on the new site.
-spec fn can_merge(village: Village, blend: Blend) -> Bool {
+pub spec fn can_merge(village: Village, blend: Blend) -> Bool {
   village.fate(blend.family) is :moved(_, _)
     and village.fate(blend.thing) is :moved(_, _)
     and within_100_paces(village, blend.family, blend.thing)
@@ -301,6 +303,12 @@ pub fn kept(village: Village) -> List<Custom> {
   Custom.all.filter(custom => standing(village, custom) == :kept)
 }
 
+pub fn merged(village: Village) -> List<Custom> {
+  claim every custom: Custom { result.has(custom) == can_merge(village, custom.blend) }
+
+  Custom.all.filter(custom => standing(village, custom) == :merged)
+}
+
 pub fn lapsed(village: Village) -> List<Custom> {
   claim every custom: Custom { result.has(custom) == is_lapsed(village, custom) }
 
@@ -311,28 +319,4 @@ pub fn blends(village: Village) -> List<Blend> {
   claim every blend: Blend { result.has(blend) == can_merge(village, blend) }
 
   Blend.all.filter(blend => has_begun(village, blend))
-}
-
-// What became of the customs between one time and a later one.
-pub data Changes { kept: List<Custom>, begun: List<Blend>, lapsed: List<Custom> }
-
-pub fn changes(before: Village, after: Village) -> Changes {
-  // The warnings and the chronicle leave out no news, and repeat none.
-  claim every custom: Custom {
-    result.kept.has(custom) == (is_kept(after, custom) and not is_kept(before, custom))
-  }
-
-  claim every custom: Custom {
-    result.lapsed.has(custom) == (is_lapsed(after, custom) and not is_lapsed(before, custom))
-  }
-
-  claim every blend: Blend {
-    result.begun.has(blend) == (can_merge(after, blend) and not can_merge(before, blend))
-  }
-
-  Changes {
-    kept: kept(after).filter(custom => standing(before, custom) != :kept),
-    begun: blends(after).filter(blend => not has_begun(before, blend)),
-    lapsed: lapsed(after).filter(custom => standing(before, custom) is not :lapsed(_)),
-  }
 }

@@ -220,6 +220,16 @@ pub fn Village.moved_in(self, month: Int) -> List<Piece> {
   Piece.all.filter(piece => @fate(piece) is :moved(_, when) and when == month)
 }
 
+pub fn Village.settled_in(self, month: Int) -> List<Piece> {
+  claim every piece: Piece { result.has(piece) == (@fate(piece).month() == month) }
+
+  Piece.all.filter(piece => match @fate(piece) {
+    :at_home | :on_cart(_) => false
+    :moved(_, when) | :walked(when) | :buried(when) => when == month
+    :left_standing => month == cart_count - 1
+  })
+}
+
 pub fn Village.has_gone(self, family: Family) -> Bool {
   claim result == (@fate(family.piece) is :moved(_, _) | :walked(_))
 

@@ -1,6 +1,6 @@
 // The carter's diary, which has an entry for each month that has gone by.
-import ../rules/customs
-import ../rules/pieces { Family, Piece }
+import ../rules/news { Uncarted }
+import ../rules/pieces { Family }
 import ../rules/village { Village }
 import ./lore
 import ./names { capitalized, list }
@@ -38,37 +38,32 @@ pub fn entries(history: [Village]) -> List<Entry> {
 
 fn movements(before: Village, after: Village) -> List<Text> {
   moved = after.moved_in(before.month)
-  walked = Piece.all.filter(piece => after.fate(piece) == :walked(before.month))
-  buried = Piece.all.filter(piece => after.fate(piece) == :buried(before.month))
-  left = Piece.all.filter(piece => after.fate(piece) == :left_standing)
+  Uncarted { buried, walked, left_standing } = news.uncarted_in(after, before.month)
 
-  var news: List<Text> = [
+  var sentences: List<Text> = [
     if moved.is_empty() { "I crossed with an empty cart." } else { "I carried {list(moved)}." },
   ]
   if not walked.is_empty() {
-    news.push("{capitalized(list(walked))} walked out to the river huts.")
+    sentences.push("{capitalized(list(walked))} walked out to the river huts.")
   }
 
-  if not buried.is_empty() { news.push("The lava took {list(buried)}.") }
-  if not left.is_empty() { news.push("We left {list(left)} standing.") }
-  news
+  if not buried.is_empty() { sentences.push("The lava took {list(buried)}.") }
+  if not left_standing.is_empty() { sentences.push("We left {list(left_standing)} standing.") }
+  sentences
 }
 
 fn custom_news(before: Village, after: Village) -> List<Text> {
-  changes = customs.changes(before, after)
-  var news = List<Text>()
-  if not changes.kept.is_empty() { news.push("We have {lore.titles(changes.kept)} again.") }
-  for blend in changes.begun {
-    news.push(
+  (gains, lapsed) = (news.gains(before, after), news.newly_lapsed(before, after))
+  var sentences = List<Text>()
+  if not gains.kept.is_empty() { sentences.push("We have {lore.titles(gains.kept)} again.") }
+  for blend in gains.begun {
+    sentences.push(
       "Out of {lore.titles(blend.parents())} has come something new, called {lore.of_blend(blend).title}."
     )
   }
 
-  if not changes.lapsed.is_empty() {
-    news.push("That was the end of {lore.titles(changes.lapsed)}.")
-  }
-
-  news
+  if not lapsed.is_empty() { sentences.push("That was the end of {lore.titles(lapsed)}.") }
+  sentences
 }
 
 fn changed_minds(before: Village, after: Village) -> List<Text> {

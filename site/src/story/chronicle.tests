@@ -1,6 +1,7 @@
 import ../rules/games { drawn_game }
 import ../rules/lava { Course }
 import ../rules/logbook { Load }
+import ../rules/pieces { Piece }
 
 test "any chronicle tells each fate exactly once" (trips: [List<Load>; 10], course: Course) {
   history = drawn_game(course, trips).history()

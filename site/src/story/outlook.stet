@@ -1,8 +1,9 @@
 // What the page says about the plan.
-import ../rules/customs { Custom }
+import ../rules/customs
 import ../rules/forecast { Failure }
+import ../rules/news { Uncarted }
 import ../rules/pieces { Piece }
-import ../rules/village { Village, cart_count }
+import ../rules/village { Village }
 import ./names { capitalized, name, title }
 import ./remarks
 
@@ -26,16 +27,13 @@ pub fn failure(reason: Failure) -> Text {
 }
 
 pub fn tally(ending: Village) -> Text {
-  merged = Custom.all.count(custom => customs.standing(ending, custom) == :merged)
-  "By this plan: {customs.kept(ending).size} kept, {merged} merged, {customs.lapsed(ending).size} lapsed."
+  "By this plan: {customs.kept(ending).size} kept, {customs.merged(ending).size} merged, {customs.lapsed(ending).size} lapsed."
 }
 
 // Who or what a month would cost.
 pub fn losses(ending: Village, month: Int) -> Text {
-  walked = Piece.all.filter(piece => ending.fate(piece) == :walked(month))
-  buried = Piece.all.filter(piece => ending.fate(piece) == :buried(month))
-  left = Piece.all.filter(piece => month == cart_count - 1 and ending.fate(piece) == :left_standing)
-  [(walked, "walk"), (buried, "be buried"), (left, "be left standing")]
+  Uncarted { buried, walked, left_standing } = news.uncarted_in(ending, month)
+  [(walked, "walk"), (buried, "be buried"), (left_standing, "be left standing")]
     .filter(((pieces, _)) => not pieces.is_empty())
     .map(((pieces, fate)) => "{capitalized(names.list(pieces))} would {fate}.")
     .join(" ")

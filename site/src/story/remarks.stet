@@ -1,7 +1,6 @@
 // What the page says about a piece as things stand.
-import ../rules/costs { Costs }
-import ../rules/customs
 import ../rules/land
+import ../rules/news { Costs, Gains, Uncarted }
 import ../rules/pieces { Family, Piece }
 import ../rules/trade { Obstacle }
 import ../rules/village { Refusal, Village, paces_per_example }
@@ -64,8 +63,8 @@ pub fn obstacle(reason: Obstacle) -> Text {
 // What this month will cost, if the cart leaves as it is.
 pub fn warning(village: Village) -> Text {
   next = village.a_month_on()
-  Costs { buried, walked, left_standing, lapsed, merged, without_room } =
-    costs.between(village, next)
+  Costs { uncarted, lapsed, merged, without_room } = news.costs(village, next)
+  Uncarted { buried, walked, left_standing } = uncarted
 
   var sentences = List<Text>()
   if next.is_over() { sentences.push("This is the last cart.") }
@@ -92,8 +91,8 @@ pub fn warning(village: Village) -> Text {
 
 // What this month will gain, if the cart leaves as it is.
 pub fn promise(village: Village) -> Text {
-  changes = customs.changes(village, village.a_month_on())
-  var gains = changes.begun.map(blend => "begin {lore.of_blend(blend).title}")
-  if not changes.kept.is_empty() { gains.insert(0, "save {lore.titles(changes.kept)}") }
+  Gains { kept, begun } = news.gains(village, village.a_month_on())
+  var gains = begun.map(blend => "begin {lore.of_blend(blend).title}")
+  if not kept.is_empty() { gains.insert(0, "save {lore.titles(kept)}") }
   if gains.is_empty() { "" } else { "This will {gains.join(", and ")}." }
 }

@@ -222,7 +222,6 @@ pub fn tally(village: Village) -> Text {
   moved = fates.count(fate => fate is :moved(_, _))
   left = fates.count(fate => fate == :left_standing)
   under = fates.count(fate => fate is :buried(_))
-  joined = Custom.all.count(custom => customs.standing(village, custom) == :merged)
   "That's {moved.with_noun("thing", "things")} moved, {left} left standing and {under} buried, with "
-    + "{customs.kept(village).size.with_noun("custom", "customs")} kept, {joined} merged and {customs.lapsed(village).size} lapsed."
+    + "{customs.kept(village).size.with_noun("custom", "customs")} kept, {customs.merged(village).size} merged and {customs.lapsed(village).size} lapsed."
 }
