@@ -12,7 +12,7 @@ import ./views/cart { Cart }
 import ./views/guided_tour { Ending, Speech, Steps }
 import ./views/masthead { Masthead }
 import ./views/notebook { Notebook }
-import ./views/reason { Reason }
+import ./views/refusal_note { RefusalNote }
 import ./views/valley { Valley }
 import ./walk
 
@@ -38,7 +38,7 @@ view Page() {
     <aside class="margin">
       if walk.stop is some(stop) { <Speech stop={stop}/> } else { <Card/><Notebook/> }
     </aside>
-    <Reason/>
+    <RefusalNote/>
     <dialog.ConfirmDialog/>
     <toasts.ToastList/>
     <tooltips.Tooltips popup_class="tip"/>

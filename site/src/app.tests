@@ -53,7 +53,7 @@ test "in March, a family that won't go says how far off the lava is" {
   tab = open_game()
   tab.click("The Ortegas")
   expect text(tab, ".refused") == "The Ortegas won't go yet."
-  expect text(tab, ".reason")
+  expect text(tab, ".reluctance")
     == "The lava is 222 paces from the house, and has to come within 30. That grows by 100 if the Rangels have gone, and by 100 if Father Anselmo has gone."
 }
 
@@ -61,7 +61,7 @@ test "a family says what would persuade it, and that does" {
   tab = open_game(book: play([], months: 1))
   tab.click("The Ortegas")
   expect text(tab, ".whereabouts") == "The lava arrives in July, after 4 more carts."
-  expect text(tab, ".reason")
+  expect text(tab, ".reluctance")
     == "The lava is 160 paces from the house, and has to come within 30. That grows by 100 if the Rangels have gone, and by 100 if Father Anselmo has gone."
   load(tab, "The Rangels", "1 High Street")
   tab.click("Send the cart")

@@ -10,7 +10,7 @@ import ./rules/land { Plot }
 import ./rules/pieces { Piece }
 import ./rules/plan { Month, Plan, Stake }
 import ./rules/staking
-import ./story/outlook
+import ./story/plan_remarks
 
 live saved = storage.slot("plan", Plan(), on.outside_change: hand.hear(:plan_changed_elsewhere))
 
@@ -64,7 +64,7 @@ pub fn choose_plot(plot: Plot) {
   today = game.village
   if today.holder(plot) is some(holder) { return game.pick(holder) }
   piece = hand.picked else return game.ask_for_a_piece()
-  if outlook.refusal(today, piece) is some(refusal) { return toasts.show(refusal) }
+  if plan_remarks.refusal(today, piece) is some(refusal) { return toasts.show(refusal) }
 
   if revise(@current, it => staking.place(edit it, today, piece, plot)) { hand.hear(:staked) }
 }

@@ -201,7 +201,7 @@ test "with or without a plan, the page says the same of all that's real" {
   for plan in [Plan(), best_plan()] {
     tab = open_game(book: play([[(:drum, 2)]], months: months), plan: plan)
     tab.click("Don Fausto")
-    said.push(text(tab, ".outlook, .whereabouts, .advice, .reason, .customs, .tally"))
+    said.push(text(tab, ".outlook, .whereabouts, .advice, .reluctance, .customs, .tally"))
     tab.close()
   }
 

@@ -9,7 +9,7 @@ import ./names { month_name, name, title }
 
 pub fn whereabouts(village: Village, piece: Piece) -> Text {
   match village.fate(piece) {
-    :at_home => forecast(village, piece)
+    :at_home => lava_countdown(village, piece)
     :on_cart(plot) => "On the cart, bound for {land.address(plot)}."
     :moved(plot, month) => "Moved to {land.address(plot)} in {month_name(month)}."
     :walked(month) => "Walked out to the river huts in {month_name(month)}."
@@ -18,7 +18,7 @@ pub fn whereabouts(village: Village, piece: Piece) -> Text {
   }
 }
 
-fn forecast(village: Village, piece: Piece) -> Text {
+fn lava_countdown(village: Village, piece: Piece) -> Text {
   carts = village.carts_left_for(piece) else return "Not in the lava's path."
   if carts == 1 {
     return "The lava arrives this month. This cart is the last chance."

@@ -5,7 +5,7 @@ import ../hand
 import ../planning
 import ../rules/pieces { Piece }
 import ../story/names
-import ../story/outlook
+import ../story/plan_remarks
 import ../story/remarks
 import ../trading
 import ./portrait { Portrait }
@@ -66,7 +66,7 @@ view TradingAdvice() {
 
 view StakingAdvice(piece: Piece) {
   if game.village.fate(piece).is_settled() { return }
-  if outlook.refusal(game.village, piece) is some(refusal) {
+  if plan_remarks.refusal(game.village, piece) is some(refusal) {
     <p class="advice refused">{refusal}</p>
   } else if planning.foreseen.outcome_of(piece) is none {
     <p class="advice penciled">"Now choose a plot to stake. A ★ marks any that helps a custom."</p>
@@ -74,7 +74,7 @@ view StakingAdvice(piece: Piece) {
     <p class="advice penciled">"Choose another plot to move the stake."</p>
   }
   if game.village.refusal(piece) is some(:unwilling(family)) {
-    <p class="reason">
+    <p class="reluctance">
       "{remarks.refusal(piece, :unwilling(family))} {remarks.reluctance(game.village, family)}"
     </p>
   }
@@ -89,7 +89,7 @@ view LoadingAdvice(piece: Piece) {
     some(refusal) => {
       <p class="advice refused">{remarks.refusal(piece, refusal)}</p>
       if refusal is :unwilling(family) {
-        <p class="reason">{remarks.reluctance(game.village, family)}</p>
+        <p class="reluctance">{remarks.reluctance(game.village, family)}</p>
       }
     }
   }

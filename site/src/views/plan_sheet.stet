@@ -8,7 +8,7 @@ import ../rules/pieces { Piece }
 import ../rules/village { cart_capacity, cart_count }
 import ../story/lore
 import ../story/names
-import ../story/outlook
+import ../story/plan_remarks
 import ./portrait { Portrait }
 import ./standing_badge { StandingBadge }
 
@@ -16,7 +16,7 @@ pub view PlanSheet() {
   live failing = planning.foreseen.outcomes.count(outcome => outcome.failure is not none)
 
   <div class="verdict" role="status">
-    <strong class="plan-tally">{outlook.tally(planning.foreseen.ending)}</strong>
+    <strong class="plan-tally">{plan_remarks.tally(planning.foreseen.ending)}</strong>
     if @failing > 0 {
       <span class="failing">"{@failing.with_noun("stake fails", "stakes fail")}."</span>
     }
@@ -39,7 +39,7 @@ view MonthRows(month: Int) {
   live outcomes = planning.foreseen.outcomes.filter(outcome => outcome.stake.month == month)
   live ending = planning.foreseen.ending
   live weight = @ending.moved_in(month).sum(piece => piece.weight)
-  live losses = outlook.losses(@ending, month)
+  live losses = plan_remarks.losses(@ending, month)
 
   has_passed = month < game.village.month
 
@@ -66,7 +66,7 @@ view StakeRow(outcome: Outcome) {
     <Portrait piece={piece}/>
     <span>
       "{names.title(piece)}, {land.address(outcome.stake.plot)}."
-      if outcome.failure is some(reason) { " "<strong>{outlook.failure(reason)}</strong> }
+      if outcome.failure is some(reason) { " "<strong>{plan_remarks.failure(reason)}</strong> }
     </span>
   </button>
 }

@@ -5,7 +5,7 @@ import ../rules/forecast { Outcome }
 import ../rules/land
 import ../rules/staking
 import ../story/names
-import ../story/outlook
+import ../story/plan_remarks
 
 pub view StakeCard(outcome: Outcome) {
   live stake = outcome.stake
@@ -18,7 +18,7 @@ pub view StakeCard(outcome: Outcome) {
       </strong>
       " "
       if outcome.failure is some(reason) {
-        <strong class="failure">{outlook.failure(reason)}</strong>
+        <strong class="failure">{plan_remarks.failure(reason)}</strong>
       } else {
         "It would go."
       }

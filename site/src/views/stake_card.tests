@@ -11,7 +11,8 @@ test "the opening card mentions the plan, and the card says when a choice won't 
   expect text(tab, ".advice").starts_with("You're planning.")
   tab.click("The oven")
   expect text(tab, ".advice") == "Now choose a plot to stake. A ★ marks any that helps a custom."
-  expect text(tab, ".reason").starts_with("The Ortegas won't part with the oven yet. The lava is")
+  expect text(tab, ".reluctance")
+    .starts_with("The Ortegas won't part with the oven yet. The lava is")
 }
 
 test "the first stake leaves its piece picked, and the card gives its month" {

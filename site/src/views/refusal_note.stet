@@ -7,7 +7,7 @@ import ../story/remarks
 
 const gap = 8.0
 
-pub view Reason() {
+pub view RefusalNote() {
   if not planning.is_on
       and hand.picked is some(piece)
       and game.village.fate(piece) == :at_home
