@@ -13,6 +13,24 @@ test "the page opens on the valley" {
   expect tab.is_disabled("Take back a month")
 }
 
+test "the example of play in README.md goes as shown" {
+  tab = open_game()
+  tab.click("The stone cross")
+  expect text(tab, ".whereabouts") == "The lava arrives in April, after 2 more carts."
+  tab.click("2 High Street")
+  load(tab, "The Rangels", "2 Pine Lane")
+  expect text(tab, ".weight") == "The cart holds 4 of 4"
+  tab.click("Send the cart")
+  expect text(tab, ".cost") == "The lava will bury the corn crib. Seed Blessing will lapse."
+  tab.click("The corn crib")
+  expect tab.attribute("1 High Street", "data-tip") == "Helps Seed Blessing"
+  tab.click("1 High Street")
+  expect text(tab, ".gain") == "This will save Seed Blessing."
+  tab.click("Send the cart")
+  expect text(tab, ".events")
+    == "I carried the corn crib. We have Seed Blessing again. The Ortegas agreed to go."
+}
+
 test "a cart is loaded and sent, and its load can't be moved again" {
   tab = open_game()
   load(tab, "The Rangels", "1 High Street")
