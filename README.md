@@ -13,10 +13,6 @@ open the address that it prints.
     stet prove          # proves the claims
     stet test           # runs the tests, some of them in Chromium
 
-Below are [an example](#an-example-of-play), [the rules](#the-rules),
-[what is proved and what is only tested](#what-is-proved-and-what-is-only-tested),
-[the known limits](#known-limits) and [a guide to the code](#the-code).
-
 ## An example of play
 
 A new game opens in March. The custom Seed Blessing needs the Rangels, the corn crib and the stone
@@ -193,70 +189,42 @@ seen. If a save can't be read, the page says so and starts a new game, or an emp
 
 ## What is proved and what is only tested
 
-The claims are in `site/src/rules`, but for two in `site/src/app.stet`. They hold for any logbook,
-any plan and any lava that stays west of the river, and the compiler refuses a course that doesn't.
-They measure distances and weigh the cart by their own arithmetic, and take the tables of pieces,
-families, customs and plots as given. They're about the answers that the rules give, and don't rule
-out a crash or a hang.
+The claims are in `site/src/rules`, but for two in `site/src/app.stet`. Those of the rules hold for
+any logbook, any plan and any lava that stays west of the river, and the compiler refuses a course
+that doesn't. They measure distances and weigh the cart by their own arithmetic, and take the tables
+of pieces, families, customs and plots as given. They're about the answers that the rules give, and
+don't rule out a crash or a hang.
 
-### Proved
+These are proved.
 
-- **Loading.** A load is accepted exactly as the rule says, and a reason for refusing a piece is
-  true. Loading and unloading change no other piece. The cart never holds more than 4, nor anything
-  whose owner hasn't agreed. A load arrives at its plot, and no plot is given out twice.
-- **Families.** They agree exactly as the rule says, and for good. None is buried, left standing or
-  under the lava when a month ends, none walks early, and all are across the river after the last
-  cart. The lava never reaches a hut or a plot.
-- **Fates.** Each piece has one, all are settled after the last cart, and a settled fate stands. A
-  thing at home is buried just when the lava covers it, and the count of carts until the lava is
-  right.
-- **The logbook.** It replays as the rule says, and sending the cart moves it on by one month.
-  Taking back a month restores it as it was just before the last cart left, whatever has been loaded
-  since.
-- **Customs.** Each standing is given exactly when the table says, and lasts as the line below it
-  says. A lapse's reason names the custom's own pieces, is the earliest loss, follows the order of
-  the four kinds, and doesn't change while the custom stays lapsed.
-- **Room.** The game finds exactly the customs that have no room, and loading doesn't change which
-  they are. Such a custom never has room again, and is never kept.
-- **News.** From one time to another, each of the bar's six lists of costs has all that's new and
-  nothing else, and a newly lost custom is in just one of them. The game also finds exactly the
-  customs that are newly kept, merged or lapsed, and who walked and what was buried or left in a
-  given month.
-- **Stakes.** No piece or plot has two. When you stake a piece on a plot, any other stake that's
-  awake keeps its plot and its month.
-- **The forecast.** It has each stake that's awake, and none that sleeps. One that's said to go ends
-  on its plot in its month, and one that's said to fail is never carried. Loading as planned gives
-  this month's stakes their turns, and leaves the cart's other loads alone. If you only do that and
-  send the cart, the forecast's ending never changes, and it's the village that you end with.
-- **Trades.** The rules refuse one in just three cases: a piece isn't bound for a plot, one is a
-  stake and the other a load, or both are loads and Plan is on. Otherwise each gets the other's
-  plot, and no third piece, month, turn or past trip changes. A second trade undoes the first. Only
-  two loads change the game, and only two stakes change the plan. A load that chooses another load's
-  plot meets that load, and the village comes out the same whatever is staked.
-- **The page.** It takes back a month only with an empty cart or after a yes, and clears the plan
-  only after a yes. That doesn't say that nothing else empties the plan. These two rest on Stet's
-  experimental model of a page.
+- **The move.** The rules of loading, sending, agreeing and fates are proved, and so is everyone's
+  escape. So are replaying a logbook, taking back a month, the count of carts until the lava, and
+  that a reason for refusing a piece is true.
+- **Customs.** The table of standings and the line below it are proved, and so is a lapse's reason,
+  but for the order between two of a kind. The game finds exactly the customs that have no room,
+  whatever is loaded, and none of those is ever kept or has room again.
+- **News.** Each list of what's newly buried, walked, left, kept, merged, lapsed or without room has
+  all that's new and nothing else. A newly lost custom is in just one of the bar's lists.
+- **The plan.** No piece or plot has two stakes, and staking a piece keeps the plot and month of any
+  other that's awake. The forecast has just the stakes that are awake, and is right about which go
+  and how it all ends, if you follow it by "Load as planned", which leaves other loads alone.
+- **Trades.** Which two pieces can trade is proved, as is all that a trade changes and leaves alone
+  in the game and the plan, and that a second undoes it. No stake changes or stops a trade of two
+  loads.
+- **Two questions.** By Stet's experimental model of a page, taking back a month never drops a load
+  without a yes, and "Clear the plan" waits for one. That doesn't say that nothing else empties the
+  plan.
 
-### Only tested
+Everything else is only tested.
 
-Every other rule is only tested, including all of these.
-
-- **The rest of the page.** Tests check that each button calls the right rule, that the page shows
-  the rule's answer, and that the game and the plan are saved and come back unchanged. They also
-  cover what ends a pick or a trade, double clicks, two tabs, and all that's under "Keys and
-  screens".
-- **The words.** These are the cards, messages, questions, warnings, chronicle, ledger and tour.
-  That includes the distance on a family's card, and the bar's comparing today with the month to
-  come.
-- **The hints and the tour.** Tests play each hint out by the rules, and check what each stop shows.
-- **The courses.** No house is under lava at the start, and each has a game in which nothing lapses.
-- **Blame.** Tests check the order between two losses of one kind.
-- **The rest of the plan.** Tests cover a stake's month, turn and sleep, and that staking leaves the
-  logbook alone. They check the reason for a failure against a carter who loads each stake by hand.
-- **The rest of trading.** Tests check the marks, and which piece any other chosen plot stands for.
-- **The drawing.** Tests read back a few pixels, for the bell, the church, the lava and its
-  forecast, a hut, the countdowns, a family's alarm, a hint, a kept custom, a stake, a weight, a
-  piece with no stake and a plot to trade with. The rest was checked by eye.
+- **The page.** Tests check that each button calls the right rule and shows its answer, in the right
+  words. They cover saving, two tabs, what ends a pick or a trade, and all of "Keys and screens".
+- **The remaining rules.** Tests cover the hints, the tour, the distance on a family's card, a
+  stake's month, turn and sleep, the reason that a stake fails, and which piece a chosen plot stands
+  for in a trade. They show that no house starts under lava, and that each course has a game with no
+  lapse.
+- **The drawing.** Tests read back a few pixels of some pieces, the lava and the map's marks. The
+  rest was checked by eye.
 
 ## Known limits
 
